@@ -1,0 +1,49 @@
+// The log's format, and the choice of which keys matter.
+
+const byte_order_mark = "\u{feff}"
+
+// The keys that may cause alerts.
+pub type Watchlist { keys: Set<Text> }
+
+// No record could have this key, so watching it would silently watch nothing.
+pub data InvalidKey { key: Text }
+
+pub InvalidKey is Shown {
+  fn text(self) -> Text { "no record can have the key \"{@key}\"" }
+}
+
+// Fails if a key is empty, has an `=` or a line feed in it, or has space or a byte-order mark that
+// a record would lose.
+pub fn Watchlist.new(keys: [Text]) -> Watchlist fails InvalidKey {
+  if keys.first_where(key => not is_possible_key(key)) is some(key) { fail InvalidKey { key } }
+  Watchlist { keys: Set.of(keys) }
+}
+
+pub fn Watchlist.has(self, key: Str) -> Bool { @keys.has(key) }
+
+fn is_possible_key(key: Str) -> Bool {
+  not key.is_empty()
+    and not key.has('=')
+    and not key.has('\n')
+    and without_padding(key) == key.bytes
+}
+
+// What one line of the log means to someone who watches certain keys.
+pub type Line = change(key: Str, value: Str) | ignored | unreadable
+
+// Reads a line, without its line feed. The record of a key that isn't watched is ignored whatever
+// its value is, even if that isn't text.
+pub fn read_line(line: [u8], watched: Watchlist) -> Line {
+  (before, after) = line.cut('=')
+  key_bytes = without_padding(before)
+  value_bytes = after else return if key_bytes.is_empty() { :ignored } else { :unreadable }
+  if key_bytes.is_empty() { return :unreadable }
+
+  key = key_bytes.utf8() else return :ignored
+  if not watched.has(key) { return :ignored }
+  value = value_bytes.utf8() else return :unreadable
+  :change(key, value.trim())
+}
+
+// Some Windows tools begin a file with a byte-order mark, which would otherwise hide its first key.
+fn without_padding(key: [u8]) -> [u8] { (key.strip_prefix(byte_order_mark) else key).trim() }

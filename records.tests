@@ -1,0 +1,36 @@
+const watched = Watchlist(["mode", "größe"]) catch _ { panic("these are valid keys") }
+
+fn read(line: [u8]) -> Line { read_line(line, watched) }
+
+test "a record is cut at its first equals sign" {
+  expect read("mode=safe") == :change("mode", "safe")
+  expect read("mode=a=b") == :change("mode", "a=b")
+  expect read("mode=") == :change("mode", "")
+  expect read("größe=groß") == :change("größe", "groß")
+}
+
+test "padding isn't part of a key or a value" {
+  line = each(" mode = a b ", "mode=a b\r", "\tmode\t=\ta b", "\u{feff}mode=a b")
+  expect read(line) == :change("mode", "a b")
+}
+
+test "blank lines and other keys are ignored" {
+  expect read(each("", " ", "\r", "other=1", "Mode=1", "mode2=1", "mod=1", "x=mode=1")) == :ignored
+  expect read(concat(["other=", [0xff]])) == :ignored
+  expect read(concat([[0xff], "=1"])) == :ignored
+}
+
+test "a line with no key, or a watched value that isn't text, is unreadable" {
+  expect read(each("mode", "mode: safe", "=safe", " =")) == :unreadable
+  expect read(concat(["mode=", [0xff]])) == :unreadable
+}
+
+test "a key that no record could have can't be watched" {
+  key: Text = each("", " ", "a=b", "a\nb", " a", "a\r", "\u{feff}a")
+  expect Watchlist(["mode", key]) fails InvalidKey { .. }
+}
+
+test "any key that can be watched is found in its record" (key: Text) {
+  only_key = Watchlist([key]) catch _ { return }
+  expect read_line("{key}=1", only_key) == :change(key, "1")
+}
