@@ -1,0 +1,35 @@
+// The monitor's rules, applied to bytes that someone else has read.
+
+import ./findings { Alert, Finding }
+import ./records { Watchlist }
+
+// How much of a log has been examined.
+pub type Progress { pub readonly offset: Size = 0, pub readonly line_count: Size = 0 }
+
+pub fn Progress.new() -> Progress { Progress {} }
+
+// Examines the complete lines in `bytes`, which are the log's from `offset` on, and moves past
+// them. If the registry fails, this is left partway, and has to be thrown away.
+pub fn Progress.examine<E>(
+  edit self,
+  bytes: [u8],
+  watched: Watchlist,
+  accepts: readonly fn(key: Str, value: Str) -> Bool fails E,
+) -> List<Finding> fails E {
+  var found = List<Finding>()
+  end = bytes.find_last('\n') else return found
+  for line in bytes[..end].split('\n') {
+    @line_count += 1
+    line_number = @line_count
+    match records.read_line(line, watched) {
+      :ignored => {}
+      :unreadable => found.push(:unreadable(line_number))
+      :change(key, value) => if not accepts(key, value) {
+        found.push(:alert(Alert { line_number, key, value, reason: :rejected }))
+      }
+    }
+  }
+
+  @offset += end + 1
+  found
+}

@@ -1,0 +1,30 @@
+const watched = Watchlist(["a", "b"]) catch _ { panic("these are valid keys") }
+
+fn Progress.shown(edit self, bytes: [u8]) -> List<Text> {
+  @examine(bytes, watched, (_, value) => value != "bad").map(finding => "{finding}")
+}
+
+test "a rejected value of a watched key raises an alert" {
+  var progress = Progress()
+  expect progress.shown("a=1\nother=bad\n\nb=bad\n") == [`line 4: b = "bad" was rejected`]
+  expect progress.offset == 21 and progress.line_count == 4
+}
+
+test "the registry is asked about the key as well as the value" {
+  var progress = Progress()
+  found = progress.examine("a=1\nb=1\n", watched, (key, _) => key == "a")
+  expect found == [:alert(Alert { line_number: 2, key: "b", value: "1", reason: :rejected })]
+}
+
+test "a half-written record waits for its line feed" {
+  var progress = Progress()
+  expect progress.shown(each("", "a=bad", "a=bad\r")).is_empty() and progress.offset == 0
+  expect progress.shown("a=1\na=bad").is_empty() and progress.offset == 4
+  expect progress.shown("a=bad idea\nb=bad\n") == [`line 3: b = "bad" was rejected`]
+}
+
+test "an unreadable line is reported, and the scan goes on" {
+  var progress = Progress()
+  expect progress.shown("oops\na=bad\n")
+    == ["line 1: not a readable key=value record", `line 2: a = "bad" was rejected`]
+}
