@@ -3,8 +3,12 @@
 import ./findings { Alert, Finding }
 import ./records { Watchlist }
 
-// How much of a log has been examined.
-pub type Progress { pub readonly offset: Size = 0, pub readonly line_count: Size = 0 }
+// How much of a log has been examined, and the values that each watched key held in that part.
+pub type Progress {
+  pub readonly offset: Size = 0,
+  pub readonly line_count: Size = 0,
+  history: Map<Text, Set<Text>> = Map(),
+}
 
 pub fn Progress.new() -> Progress { Progress {} }
 
@@ -24,8 +28,15 @@ pub fn Progress.examine<E>(
     match records.read_line(line, watched) {
       :ignored => {}
       :unreadable => found.push(:unreadable(line_number))
-      :change(key, value) => if not accepts(key, value) {
-        found.push(:alert(Alert { line_number, key, value, reason: :rejected }))
+      :change(key, value) => {
+        if not accepts(key, value) {
+          found.push(:alert(Alert { line_number, key, value, reason: :rejected }))
+        }
+
+        is_new = @history.get_or_insert(key, Set()).add(value)
+        if not is_new {
+          found.push(:alert(Alert { line_number, key, value, reason: :repeated }))
+        }
       }
     }
   }

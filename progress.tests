@@ -28,3 +28,31 @@ test "an unreadable line is reported, and the scan goes on" {
   expect progress.shown("oops\na=bad\n")
     == ["line 1: not a readable key=value record", `line 2: a = "bad" was rejected`]
 }
+
+test "going back to an old value, or restating the current one, is a repeat" {
+  var progress = Progress()
+  expect progress.shown("a=1\na=2\n").is_empty()
+  expect progress.shown("a=1\na=1\n")
+    == [`line 3: a = "1" was repeated`, `line 4: a = "1" was repeated`]
+}
+
+test "another key's value, or one that's only similar, isn't a repeat" {
+  var progress = Progress()
+  expect progress.shown("a=on\nb=on\na=On\na=o\na=on2\nother=1\nother=1\na=1\n").is_empty()
+}
+
+test "a value that's rejected and repeated raises both alerts" {
+  var progress = Progress()
+  expect progress.shown("a=bad\na=bad\n") == [
+    `line 1: a = "bad" was rejected`,
+    `line 2: a = "bad" was rejected`,
+    `line 2: a = "bad" was repeated`,
+  ]
+}
+
+test "a key's history is from the times when it was watched" {
+  var progress = Progress()
+  _ = progress.shown("a=1\n")
+  expect progress.examine("a=1\na=2\n", Watchlist([]), (_, _) => false).is_empty()
+  expect progress.shown("a=2\na=1\n") == [`line 5: a = "1" was repeated`]
+}
