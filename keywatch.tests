@@ -1,0 +1,65 @@
+import system { FakeDisk }
+
+with Fs, Disk, FileInfo, FileControl = FakeDisk.new()
+
+const watched = Watchlist(["a", "b"]) catch _ { panic("these are valid keys") }
+
+fn accepts(_key: Str, value: Str) -> Bool { value != "bad" }
+
+fn scan_of(contents: [u8], from: Checkpoint = Checkpoint()) -> Report {
+  Fs.write_file("log", contents)
+  scan(io.open("log"), from, watched, accepts)
+}
+
+fn Report.shown(self) -> List<Text> { @findings.map(finding => "{finding}") }
+
+test "a scan resumes where the last one stopped" {
+  first = scan_of("a=1\nb=bad\na=")
+  expect first.shown() == [`line 2: b = "bad" was rejected`]
+  expect first.checkpoint.offset() == 10 and first.checkpoint.line_count() == 2
+
+  second = scan_of("a=1\nb=bad\na=1\n", first.checkpoint)
+  expect second.shown() == [`line 3: a = "1" was repeated`]
+
+  third = scan_of("a=1\nb=bad\na=1\n", second.checkpoint)
+  expect third.findings.is_empty() and third.checkpoint == second.checkpoint
+}
+
+test "an empty log has no findings" {
+  report = scan_of("")
+  expect report.findings.is_empty() and report.checkpoint == Checkpoint()
+}
+
+test "a record is read whole wherever a chunk ends, and however long it is" {
+  value = "x".repeat(each(chunk_size - 4, chunk_size - 3, chunk_size - 2, 5 * chunk_size))
+  complete = "a={value}\nb=1\na={value}\n"
+  report = scan_of(complete + each("", "a={value}"))
+  expect report.findings == [:alert(Alert { line_number: 3, key: "a", value, reason: :repeated })]
+  expect report.checkpoint.offset() == complete.size
+}
+
+test "a log that has been cut is refused" {
+  checkpoint = scan_of("a=1\nb=1\n").checkpoint
+  expect scan_of(each("", "a=1\n", "a=1\nb=1"), checkpoint) fails LogRewritten { name: "log" }
+}
+
+data RegistryDown {}
+
+test "a scan whose registry fails can be tried again" {
+  checkpoint = scan_of("a=1\n").checkpoint
+  Fs.write_file("log", "a=1\na=2\nb=bad\n")
+  expect scan(io.open("log"), checkpoint, watched, (key, _) => {
+    if key == "b" { fail RegistryDown {} }
+    true
+  }) fails RegistryDown {}
+
+  expect scan(io.open("log"), checkpoint, watched, accepts).shown()
+    == [`line 3: b = "bad" was rejected`]
+}
+
+test "a half-written record may be taken back during a scan" {
+  Fs.write_file("log", "a=bad\n")
+  log = io.open("log")
+  Disk.size.answer_next(:ok(9))
+  expect scan(log, Checkpoint(), watched, accepts).checkpoint.offset() == 6
+}
