@@ -3,6 +3,7 @@
 
 pub module
 
+import crc
 import io
 import ./findings
 import ./progress { Progress }
@@ -16,11 +17,16 @@ pub type Reason = findings.Reason
 
 const chunk_size = 1 << 16
 
+// This much of what was scanned is read again, to notice a log that has been replaced.
+const tail_size = 4096
+
 // Where a scan stopped, and the values that the watched keys had held by then.
-pub type Checkpoint { progress: Progress }
+pub type Checkpoint { progress: Progress, tail_checksum: u32 }
 
 // Returns the checkpoint for a log that has never been scanned.
-pub fn Checkpoint.new() -> Checkpoint { Checkpoint { progress: Progress() } }
+pub fn Checkpoint.new() -> Checkpoint {
+  Checkpoint { progress: Progress(), tail_checksum: crc.crc32(0, []) }
+}
 
 // How many of the log's bytes have been examined.
 pub fn Checkpoint.offset(self) -> Size { @progress.offset }
@@ -46,10 +52,15 @@ pub fn scan<E>(
   watched: Watchlist,
   accepts: readonly fn(key: Str, value: Str) -> Bool fails E,
 ) -> Report fails E | io.Error | LogRewritten uses files.read {
+  // A pipe has no size, so it would pass for a log to which nothing is ever added.
+  if log.stat().kind is not :file { fail log.error(:not_file) }
+  if checksum_before(log, from.offset()) != from.tail_checksum {
+    fail LogRewritten { name: log.name }
+  }
+
   // What's added from now on is left for the next scan, so a busy writer can't keep this one going.
   size = log.size()
   var progress = take from.progress, found = List<Finding>()
-  if size < progress.offset { fail LogRewritten { name: log.name } }
 
   // A read that has no complete line is tried again at twice the size.
   var wanted = chunk_size
@@ -61,7 +72,14 @@ pub fn scan<E>(
     wanted = if progress.offset == start { wanted * 2 } else { chunk_size }
   }
 
-  Report { findings: found, checkpoint: Checkpoint { progress } }
+  tail_checksum = checksum_before(log, progress.offset)
+  Report { findings: found, checkpoint: Checkpoint { progress, tail_checksum } }
+}
+
+fn checksum_before(log: io.File, offset: Size) -> u32 {
+  size = min(offset, tail_size)
+  tail = log.read_exact(offset - size, size) else fail LogRewritten { name: log.name }
+  crc.crc32(0, tail)
 }
 
 // The log may end sooner than its size said, since a writer may take back a half-written record.

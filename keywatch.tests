@@ -43,6 +43,21 @@ test "a log that has been cut is refused" {
   expect scan_of(each("", "a=1\n", "a=1\nb=1"), checkpoint) fails LogRewritten { name: "log" }
 }
 
+test "a log that has been replaced is refused, even once it's as long as the old one" {
+  start = "other=1\n".repeat(each(0, tail_size))
+  checkpoint = scan_of("{start}a=1\nb=1\n").checkpoint
+  ending = each("a=2\nb=1\n", "a=2\nb=1\nb=2\n", "a=1\nb=100\n")
+  expect scan_of(start + ending, checkpoint) fails LogRewritten { name: "log" }
+}
+
+test "only a regular file can be scanned" {
+  path: Path = each("/dev/null", ".")
+  expect scan(io.open(path), Checkpoint(), watched, accepts) fails io.Error {
+    reason: :not_file,
+    ..,
+  }
+}
+
 data RegistryDown {}
 
 test "a scan whose registry fails can be tried again" {
