@@ -5,6 +5,7 @@ pub module
 
 import crc
 import io
+import json { Json }
 import ./findings
 import ./progress { Progress }
 import ./records
@@ -22,6 +23,8 @@ const tail_size = 4096
 
 // Where a scan stopped, and the values that the watched keys had held by then.
 pub type Checkpoint { progress: Progress, tail_checksum: u32 }
+
+pub Checkpoint is Json { is_saved = true }
 
 // Returns the checkpoint for a log that has never been scanned.
 pub fn Checkpoint.new() -> Checkpoint {

@@ -78,3 +78,21 @@ test "a half-written record may be taken back during a scan" {
   Disk.size.answer_next(:ok(9))
   expect scan(log, Checkpoint(), watched, accepts).checkpoint.offset() == 6
 }
+
+test "a saved checkpoint has the offset and the watched keys' values, and nothing of other keys" {
+  saved = json.encode(scan_of("a=1\npassword=hunter2\na=2\n").checkpoint)
+  expect saved.starts_with(`{"progress":{"offset":25,"line_count":3,"history":{"a":["1","2"]}},`)
+  expect scan_of("a=1\npassword=hunter2\na=2\na=1\n", json.decode_saved<Checkpoint>(saved)).shown()
+    == [`line 4: a = "1" was repeated`]
+}
+
+test "a damaged checkpoint isn't taken for a new one" {
+  saved = each(
+    "",
+    `{}`,
+    `{"progress":{"offset":4,"line_count":1},"tail_checksum":0}`,
+    `{"progress":{"offset":-1,"line_count":0,"history":{}},"tail_checksum":0}`,
+  )
+
+  expect json.decode_saved<Checkpoint>(saved) fails json.Error { .. }
+}

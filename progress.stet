@@ -1,16 +1,20 @@
 // The monitor's rules, applied to bytes that someone else has read.
 
+import json { Json }
 import ./findings { Alert, Finding }
 import ./records { Watchlist }
 
 // How much of a log has been examined, and the values that each watched key held in that part.
+// The fields have no defaults, so that a saved one that lacks any of them is refused.
 pub type Progress {
-  pub readonly offset: Size = 0,
-  pub readonly line_count: Size = 0,
-  history: Map<Text, Set<Text>> = Map(),
+  pub readonly offset: Size,
+  pub readonly line_count: Size,
+  history: Map<Text, Set<Text>>,
 }
 
-pub fn Progress.new() -> Progress { Progress {} }
+pub Progress is Json
+
+pub fn Progress.new() -> Progress { Progress { offset: 0, line_count: 0, history: Map() } }
 
 // Examines the complete lines in `bytes`, which are the log's from `offset` on, and moves past
 // them. If the registry fails, this is left partway, and has to be thrown away.
