@@ -1,0 +1,93 @@
+// Compares resumed scans with a model that's written from the spec, and that sees the records
+// themselves and not their bytes.
+
+import io
+import json
+import keywatch { Alert, Checkpoint, Finding, Watchlist }
+import system { FakeDisk }
+
+with Fs, Disk, FileInfo, FileControl = FakeDisk.new()
+
+type Key = mode | level | unwatched
+type Value = on | off | bad | green
+type Entry = record(Key, Value) | windows_record(Key, Value) | blank | garbage
+
+fn Entry.line(self) -> Text {
+  match self {
+    :record(key, value) => "{key.name}={value.name}\n"
+    :windows_record(key, value) => "{key.name} = {value.name}\r\n"
+    :blank => "\n"
+    :garbage => "mode\n"
+  }
+}
+
+fn Entry.change(self) -> (Key, Value)? {
+  match self {
+    :record(key, value) | :windows_record(key, value) => (key, value)
+    :blank | :garbage => none
+  }
+}
+
+fn expected_findings(entries: [Entry]) -> List<Finding> {
+  var found = List<Finding>()
+  for index, entry in entries {
+    if entry is :garbage { found.push(:unreadable(index + 1)) }
+    (key, value) = entry.change() else continue
+    if key is :unwatched { continue }
+
+    alert = Alert { line_number: index + 1, key: key.name, value: value.name, reason: :rejected }
+    if value is :bad or (key is :level and value is :off) { found.push(:alert(alert)) }
+    if entries[..index].any(earlier => earlier.change() == (key, value)) {
+      found.push(:alert(Alert { ..alert, reason: :repeated }))
+    }
+  }
+
+  found
+}
+
+fn accepts(key: Str, value: Str) -> Bool { value != "bad" and (key != "level" or value != "off") }
+
+// One run of a program on a timer, which keeps nothing in memory for the next.
+fn run(saved: Str) -> (List<Finding>, Text) {
+  from = json.decode_saved<Checkpoint>(saved)
+  report = keywatch.scan(io.open("log"), from, Watchlist(["mode", "level"]), accepts)
+  (report.findings, json.encode(report.checkpoint))
+}
+
+type WriteSize = Int where 0 <= it <= 30
+
+test "scans between any writes find what the model does" (
+  entries: List<Entry>,
+  writes: List<WriteSize>,
+) {
+  log = entries.map(entry => entry.line()).join("").into_bytes()
+  var saved = json.encode(Checkpoint()), found = List<Finding>(), written = 0
+  for size in writes.map(size => Int(size)) + [log.size] {
+    written = min(written + size, log.size)
+    Fs.write_file("log", log[..written])
+    (findings, next) = run(saved)
+    found.append(findings)
+    saved = next
+
+    complete = entries[..log[..written].count(byte => byte == '\n')]
+    expect found == expected_findings(complete)
+    expect json.decode<Checkpoint>(saved).offset() == complete.sum(entry => entry.line().size)
+  }
+}
+
+test "a scan that's retried after a disk error loses nothing and repeats nothing" {
+  // The long line takes several reads, so that one can fail after some findings have been made.
+  Fs.write_file("log", "mode=bad\nunwatched={"x".repeat(100_000)}\nmode=bad\n")
+  entries: List<Entry> = [:record(:mode, :bad), :record(:unwatched, :on), :record(:mode, :bad)]
+  var saved = json.encode(Checkpoint()), found = List<Finding>()
+  simulate(
+    () => for _ in 0..3 {
+      (findings, next) = run(saved) catch io.Error(_) { continue }
+      found.append(findings)
+      saved = next
+    }
+  )
+
+  found.append(run(saved).0)
+  expect found == expected_findings(entries)
+}
