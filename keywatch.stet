@@ -37,7 +37,10 @@ pub fn Checkpoint.offset(self) -> Size { @progress.offset }
 pub fn Checkpoint.line_count(self) -> Size { @progress.line_count }
 
 // Deliver the findings, which are in the log's order, and then keep the checkpoint for next time.
-pub data Report { findings: List<Finding>, checkpoint: Checkpoint }
+// `stopped_early` means that the batch was full, so another scan may find more at once.
+pub data Report { findings: List<Finding>, checkpoint: Checkpoint, stopped_early: Bool }
+
+pub type BatchSize = Int where it >= 1
 
 // The log no longer has the bytes that were scanned, so it was cut or replaced.
 pub data LogRewritten { name: Text }
@@ -49,11 +52,15 @@ pub LogRewritten is Shown {
 // Examines the records that have been completed since the checkpoint `from`. `accepts` is the
 // registry, which is asked once about each record of a watched key. A scan that fails has examined
 // nothing, so try again from the same checkpoint.
+//
+// The findings are held in memory. To work through a backlog in parts, pass a `batch_size`. The
+// scan then stops after the read that brings it to at least that many findings.
 pub fn scan<E>(
   log: io.File,
   take from: Checkpoint,
   watched: Watchlist,
   accepts: readonly fn(key: Str, value: Str) -> Bool fails E,
+  batch_size: BatchSize? = none,
 ) -> Report fails E | io.Error | LogRewritten uses files.read {
   // A pipe has no size, so it would pass for a log to which nothing is ever added.
   if log.stat().kind is not :file { fail log.error(:not_file) }
@@ -66,8 +73,11 @@ pub fn scan<E>(
   var progress = take from.progress, found = List<Finding>()
 
   // A read that has no complete line is tried again at twice the size.
-  var wanted = chunk_size
+  var wanted = chunk_size, stopped_early = false
   while progress.offset < size {
+    stopped_early = batch_size is some(enough) and found.size >= enough
+    if stopped_early { break }
+
     start = progress.offset
     bytes = read_up_to(log, start, min(wanted, size - start))
     found.append(progress.examine(bytes, watched, accepts))
@@ -76,7 +86,7 @@ pub fn scan<E>(
   }
 
   tail_checksum = checksum_before(log, progress.offset)
-  Report { findings: found, checkpoint: Checkpoint { progress, tail_checksum } }
+  Report { findings: found, checkpoint: Checkpoint { progress, tail_checksum }, stopped_early }
 }
 
 fn checksum_before(log: io.File, offset: Size) -> u32 {

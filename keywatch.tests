@@ -96,3 +96,22 @@ test "a damaged checkpoint isn't taken for a new one" {
 
   expect json.decode_saved<Checkpoint>(saved) fails json.Error { .. }
 }
+
+test "batches add up to what one scan finds" {
+  contents = "a=1\nother=padding\n".repeat(20_000) + each("", "a=")
+  whole = scan_of(contents)
+  expect not whole.stopped_early and whole.findings.size == 19_999
+
+  batch_size: BatchSize = each(1, 5000)
+  var from = Checkpoint(), found = List<Finding>()
+  loop {
+    report = scan(io.open("log"), from, watched, accepts, batch_size)
+    expect report.findings.size < batch_size + chunk_size / 18 + 1
+    found.extend(report.findings)
+    from = report.checkpoint
+    if not report.stopped_early { break }
+    expect report.findings.size >= batch_size
+  }
+
+  expect found == whole.findings and from == whole.checkpoint
+}

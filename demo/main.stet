@@ -34,11 +34,17 @@ fn check_log(log: Path, checkpoint: Path) {
   _lock = io.lock("{checkpoint}.lock")
 
   watched = Watchlist(["tls", "mode", "workers"])
-  report = keywatch.scan(io.open(log), load_checkpoint(checkpoint), watched, is_expected)
+  file = io.open(log)
+  var from = load_checkpoint(checkpoint)
+  loop {
+    report = keywatch.scan(file, from, watched, is_expected, batch_size: 100_000)
 
-  // The findings go out first, so a crash here can repeat an alert, but can't lose one.
-  io.write_stdout(report.findings.map(finding => "{finding}\n").join(""))
-  io.save_private(checkpoint, json.encode(report.checkpoint))
+    // The findings go out first, so a crash here can repeat an alert, but can't lose one.
+    io.write_stdout(report.findings.map(finding => "{finding}\n").join(""))
+    io.save_private(checkpoint, json.encode(report.checkpoint))
+    if not report.stopped_early { return }
+    from = report.checkpoint
+  }
 }
 
 fn main() -> u8 {
