@@ -24,9 +24,17 @@ fn is_expected(key: Str, value: Str) -> Bool {
   }
 }
 
+data DamagedCheckpoint { name: Text, cause: json.Error }
+
+DamagedCheckpoint is Shown {
+  fn text(self) -> Text { "the checkpoint in {@name} is damaged: {@cause}" }
+}
+
 fn load_checkpoint(path: Path) -> Checkpoint {
   saved = io.read(path) catch io.Error { reason: :missing, .. } { return Checkpoint() }
-  json.decode_saved<Checkpoint>(saved)
+  json.decode_saved<Checkpoint>(saved) catch cause {
+    fail DamagedCheckpoint { name: path.display(), cause }
+  }
 }
 
 fn check_log(log: Path, checkpoint: Path) {

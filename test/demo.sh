@@ -34,6 +34,11 @@ if ./demo log state 2> err; then exit 1; fi
 grep -q 'cut or replaced' err
 cmp state before
 
+echo "A damaged checkpoint is refused by name."
+echo '{' > damaged
+if ./demo log damaged 2> err; then exit 1; fi
+grep -q 'the checkpoint in damaged is damaged' err
+
 echo "Runs that overlap each other and a writer raise each alert once."
 : > busy
 seq 200000 | sed 's/^/workers=x/' >> busy &
