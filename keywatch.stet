@@ -7,8 +7,10 @@ import crc
 import io
 import json { Json }
 import ./findings
-import ./progress { Progress, complete_lines, is_end_of_complete_lines, lines_join }
+import ./progress { Progress }
 import ./records
+import ./rules { events_of, is_scan }
+import ./lemmas
 
 pub type Watchlist = records.Watchlist
 pub type InvalidKey = records.InvalidKey
@@ -62,14 +64,22 @@ pub fn scan<E>(
   accepts: readonly fn(key: Str, value: Str) -> Bool fails E,
   batch_size: BatchSize? = none,
 ) -> Report fails E | io.Error | LogRewritten uses files.read {
-  claim never uses files except [files.read]
-  claim if succeeds { result.checkpoint.offset() >= (old from).offset() }
+  spec origin = old from.progress
 
-  // It stops at the end of a line, and leaves no complete line behind unless it says so.
+  claim never uses files except [files.read]
+  claim if succeeds { result.checkpoint.offset() >= origin.offset }
+
+  // It reports what's due for the lines that it passes, and leaves none behind unless it says so.
   claim every contents: List<u8> {
     if succeeds and io.holds(log.name, contents) {
-      is_advance(contents, (old from).progress, result.checkpoint.progress)
-        and (result.stopped_early or not contents[result.checkpoint.offset()..].has('\n'))
+      is_scan(
+        contents,
+        origin,
+        result.checkpoint.progress,
+        events_of(result.findings),
+        watched,
+        accepts,
+      ) and (result.stopped_early or not contents[result.checkpoint.offset()..].has('\n'))
     }
   }
 
@@ -90,9 +100,11 @@ pub fn scan<E>(
   // A read that has no complete line is tried again at twice the size.
   var wanted = chunk_size, stopped_early = false
   while progress.offset < size {
-    invariant not stopped_early and wanted >= 1 and progress.offset >= (old from).offset()
+    invariant not stopped_early and wanted >= 1 and progress.offset >= origin.offset
     invariant every contents: List<u8> {
-      if io.holds(log.name, contents) { is_advance(contents, (old from).progress, progress) }
+      if io.holds(log.name, contents) {
+        is_scan(contents, origin, progress, events_of(found), watched, accepts)
+      }
     }
 
     stopped_early = batch_size is some(enough) and found.size >= enough
@@ -101,12 +113,19 @@ pub fn scan<E>(
     start = progress.offset
     bytes = read_up_to(log, start, min(wanted, size - start))
     spec before = progress
-    found.append(progress.examine(bytes, watched, accepts))
+    spec reported = events_of(found)
+    fresh = progress.examine(bytes, watched, accepts)
+    spec added = events_of(fresh)
+    found.append(fresh)
+    prove events_of(found) == reported + added
     prove every contents: List<u8> {
-      if io.holds(log.name, contents) { is_advance(contents, (old from).progress, progress) }
+      if io.holds(log.name, contents) {
+        is_scan(contents, origin, progress, events_of(found), watched, accepts)
+      }
     } by {
       if io.holds(log.name, contents) {
-        advance_extends(contents, (old from).progress, before, progress, bytes)
+        lemmas.examining_is_scan(contents, bytes, before, progress, watched, accepts)
+        lemmas.scans_join(contents, origin, before, progress, reported, added, watched, accepts)
       }
     }
 
@@ -130,33 +149,4 @@ fn read_up_to(log: io.File, at: Size, size: Size) -> List<u8> {
   count = log.read_at(at, edit bytes)
   bytes.truncate(count)
   bytes
-}
-
-// The offset has stayed, or moved on to just after a line feed, and each line between was counted.
-spec fn is_advance(contents: [u8], before: Progress, after: Progress) -> Bool {
-  before.offset <= after.offset <= contents.size
-    and (after.offset == before.offset or contents[after.offset - 1] == '\n')
-    and after.line_count - before.line_count
-      == complete_lines(contents[before.offset..after.offset]).size
-}
-
-proof fn advance_extends(
-  contents: [u8],
-  first: Progress,
-  before: Progress,
-  after: Progress,
-  bytes: [u8],
-) {
-  require is_advance(contents, first, before), appears_at(contents, bytes, before.offset)
-  require is_end_of_complete_lines(bytes, after.offset - before.offset)
-  require after.line_count == before.line_count + complete_lines(bytes).size
-  claim is_advance(contents, first, after)
-
-  used = after.offset - before.offset
-  lines_join(bytes[..used], bytes[used..])
-  parts_one(bytes[used..], '\n')
-  prove bytes == bytes[..used] + bytes[used..]
-  lines_join(contents[first.offset..before.offset], bytes[..used])
-  prove contents[first.offset..after.offset]
-    == contents[first.offset..before.offset] + bytes[..used]
 }

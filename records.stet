@@ -34,6 +34,12 @@ pub type Line = change(key: Str, value: Str) | ignored | unreadable
 // Reads a line, without its line feed. The record of a key that isn't watched is ignored whatever
 // its value is, even if that isn't text.
 pub fn read_line(line: [u8], watched: Watchlist) -> Line {
+  claim match result {
+    :change(key, value) => meaning(line, watched) == :change(key, value)
+    :ignored => meaning(line, watched) is :ignored
+    :unreadable => meaning(line, watched) is :unreadable
+  }
+
   (before, after) = line.cut('=')
   key_bytes = without_padding(before)
   value_bytes = after else return if key_bytes.is_empty() { :ignored } else { :unreadable }
@@ -47,3 +53,24 @@ pub fn read_line(line: [u8], watched: Watchlist) -> Line {
 
 // Some Windows tools begin a file with a byte-order mark, which would otherwise hide its first key.
 fn without_padding(key: [u8]) -> [u8] { (key.strip_prefix(byte_order_mark) else key).trim() }
+
+// A `Line`, for claims.
+pub spec type Meaning = change(key: Text, value: Text) | ignored | unreadable
+
+pub spec fn meaning(line: [u8], watched: Watchlist) -> Meaning {
+  opaque
+
+  claim if result is :change(key, _) { watched.includes(key) }
+
+  (before, after) = line.cut('=')
+  name = (before.strip_prefix(byte_order_mark) else before).trim()
+  rest = after else return if name.size == 0 { :ignored } else { :unreadable }
+  if name.size == 0 { return :unreadable }
+
+  key = name.utf8() else return :ignored
+  if not watched.keys.has(key) { return :ignored }
+  value = rest.utf8() else return :unreadable
+  :change(key, value.trim())
+}
+
+pub spec fn Watchlist.includes(self, key: Str) -> Bool { @keys.has(key) }

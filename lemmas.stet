@@ -1,0 +1,134 @@
+// Facts that the proofs of a scan need.
+
+import ./progress { Progress }
+import ./records { Watchlist }
+import ./rules {
+  Event, complete_lines, due, due_for_line, has_absorbed, is_end_of_complete_lines, is_scan,
+  was_held,
+}
+
+pub proof fn lines_before_last_feed(bytes: [u8], end: Int) {
+  require 0 <= end < bytes.size, bytes[end] == '\n', not bytes[end + 1..].has('\n')
+  claim complete_lines(bytes) == bytes[..end].parts('\n')
+
+  parts_join(bytes[..end], '\n', bytes[end + 1..])
+  prove bytes == bytes[..end] + ['\n'] + bytes[end + 1..]
+}
+
+// Cutting bytes at the end of a line doesn't change what their lines are.
+pub proof fn lines_join(first: [u8], second: [u8]) {
+  require first.size == 0 or first[first.size - 1] == '\n'
+  claim complete_lines(first + second) == complete_lines(first) + complete_lines(second)
+
+  if first.size > 0 {
+    end = first.size - 1
+    lines_before_last_feed(first, end)
+    parts_join(first[..end], '\n', second)
+    prove first + second == first[..end] + ['\n'] + second
+  }
+}
+
+proof fn held_joins(
+  start: Progress,
+  middle: Progress,
+  first: [List<u8>],
+  second: [List<u8>],
+  watched: Watchlist,
+) {
+  require has_absorbed(start, first, watched, middle)
+  claim every key: Text, value: Text {
+    was_held(start, first + second, watched, key, value)
+      == was_held(middle, second, watched, key, value)
+  }
+}
+
+proof fn line_joins<E>(
+  start: Progress,
+  middle: Progress,
+  first: [List<u8>],
+  second: [List<u8>],
+  line: [u8],
+  watched: Watchlist,
+  accepts: fn(Str, Str) -> Bool fails E,
+) {
+  require has_absorbed(start, first, watched, middle)
+  claim due_for_line(start, first + second, line, watched, accepts)
+    == due_for_line(middle, second, line, watched, accepts)
+
+  held_joins(start, middle, first, second, watched)
+  unfold due_for_line(start, first + second, line, watched, accepts)
+  unfold due_for_line(middle, second, line, watched, accepts)
+}
+
+proof fn due_joins<E>(
+  start: Progress,
+  middle: Progress,
+  first: [List<u8>],
+  second: [List<u8>],
+  watched: Watchlist,
+  accepts: fn(Str, Str) -> Bool fails E,
+) {
+  require has_absorbed(start, first, watched, middle)
+  decreases second.size
+  claim due(start, first + second, watched, accepts)
+    == due(start, first, watched, accepts) + due(middle, second, watched, accepts)
+
+  if second.last() is some(last) {
+    earlier = second[..second.size - 1]
+    due_joins(start, middle, first, earlier, watched, accepts)
+    line_joins(start, middle, first, earlier, last, watched, accepts)
+    prove (first + second)[..first.size + second.size - 1] == first + earlier
+  }
+}
+
+// A scan and the one that resumes it are together one correct scan.
+pub proof fn scans_join<E>(
+  contents: [u8],
+  start: Progress,
+  middle: Progress,
+  end: Progress,
+  first_events: [Event],
+  second_events: [Event],
+  watched: Watchlist,
+  accepts: fn(Str, Str) -> Bool fails E,
+) {
+  require is_scan(contents, start, middle, first_events, watched, accepts)
+  require is_scan(contents, middle, end, second_events, watched, accepts)
+  claim is_scan(contents, start, end, first_events + second_events, watched, accepts)
+
+  first = contents[start.offset..middle.offset]
+  second = contents[middle.offset..end.offset]
+  prove contents[start.offset..end.offset] == first + second
+  lines_join(first, second)
+  held_joins(start, middle, complete_lines(first), complete_lines(second), watched)
+  due_joins(start, middle, complete_lines(first), complete_lines(second), watched, accepts)
+}
+
+// What `Progress.examine` does with the bytes at its offset is a correct scan.
+pub proof fn examining_is_scan<E>(
+  contents: [u8],
+  bytes: [u8],
+  before: Progress,
+  after: Progress,
+  watched: Watchlist,
+  accepts: fn(Str, Str) -> Bool fails E,
+) {
+  require appears_at(contents, bytes, before.offset)
+  require is_end_of_complete_lines(bytes, after.offset - before.offset)
+  require has_absorbed(before, complete_lines(bytes), watched, after)
+  claim is_scan(
+    contents,
+    before,
+    after,
+    due(before, complete_lines(bytes), watched, accepts),
+    watched,
+    accepts,
+  )
+
+  used = after.offset - before.offset
+  lines_join(bytes[..used], bytes[used..])
+  parts_one(bytes[used..], '\n')
+  prove bytes == bytes[..used] + bytes[used..]
+  prove contents[before.offset..after.offset] == bytes[..used]
+  prove complete_lines(contents[before.offset..after.offset]) == complete_lines(bytes)
+}

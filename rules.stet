@@ -1,0 +1,110 @@
+// What a scan has to do, in terms that claims use. None of this is built.
+
+import ./findings { Finding }
+import ./progress { Progress }
+import ./records { Watchlist, meaning }
+
+// The lines that have their line feeds, which are left off.
+pub spec fn complete_lines(bytes: [u8]) -> [List<u8>] {
+  parts = bytes.parts('\n')
+  parts[..parts.size - 1]
+}
+
+pub spec fn is_end_of_complete_lines(bytes: [u8], at: Int) -> Bool {
+  0 <= at <= bytes.size and (at == 0 or bytes[at - 1] == '\n') and not bytes[at..].has('\n')
+}
+
+// A `Finding`, with no limit on its line number.
+pub spec type Event = rejected(Int, Text, Text) | repeated(Int, Text, Text) | unreadable(Int)
+
+pub spec fn event_of(finding: Finding) -> Event {
+  match finding {
+    :alert(alert) => match alert.reason {
+      :rejected => :rejected(alert.line_number, alert.key, alert.value)
+      :repeated => :repeated(alert.line_number, alert.key, alert.value)
+    }
+    :unreadable(line_number) => :unreadable(line_number)
+  }
+}
+
+pub spec fn events_of(found: [Finding]) -> [Event] { found.map(event_of) }
+
+// Whether the key held the value before `from`, or takes it in one of the lines that follow.
+pub spec fn was_held(
+  from: Progress,
+  lines: [List<u8>],
+  watched: Watchlist,
+  key: Text,
+  value: Text,
+) -> Bool {
+  from.remembers(key, value) or any line in lines { meaning(line, watched) == :change(key, value) }
+}
+
+// The sizes only rule out texts that no program could hold.
+pub spec fn is_rejected<E>(key: Text, value: Text, accepts: fn(Str, Str) -> Bool fails E) -> Bool {
+  max(key.size, value.size) <= Size.max_items() and accepts(key, value) returns false
+}
+
+// What has to be reported about `line`, if it comes after `from` and the `earlier` lines.
+pub spec fn due_for_line<E>(
+  from: Progress,
+  earlier: [List<u8>],
+  line: [u8],
+  watched: Watchlist,
+  accepts: fn(Str, Str) -> Bool fails E,
+) -> [Event] {
+  opaque
+  number = from.line_count + earlier.size + 1
+  match meaning(line, watched) {
+    :ignored => []
+    :unreadable => [:unreadable(number)]
+    :change(key, value) => {
+      var events = List<Event>()
+      if is_rejected(key, value, accepts) { events.push(:rejected(number, key, value)) }
+      if was_held(from, earlier, watched, key, value) { events.push(:repeated(number, key, value)) }
+      events
+    }
+  }
+}
+
+// What has to be reported about the lines that follow `from`: each one's events, once and in order.
+pub spec fn due<E>(
+  from: Progress,
+  lines: [List<u8>],
+  watched: Watchlist,
+  accepts: fn(Str, Str) -> Bool fails E,
+) -> [Event] {
+  last = lines.last() else return []
+  earlier = lines[..lines.size - 1]
+  due(from, earlier, watched, accepts) + due_for_line(from, earlier, last, watched, accepts)
+}
+
+// Whether `after` has counted these lines since `before`, and remembers their values and no others.
+pub spec fn has_absorbed(
+  before: Progress,
+  lines: [List<u8>],
+  watched: Watchlist,
+  after: Progress,
+) -> Bool {
+  after.line_count == before.line_count + lines.size and every key: Text, value: Text {
+    after.remembers(key, value) == was_held(before, lines, watched, key, value)
+  }
+}
+
+// Whether going from `before` to `after`, and reporting `events`, is a correct scan of this log.
+// The offset has stayed or moved on to just after a line feed, and the lines between were examined.
+pub spec fn is_scan<E>(
+  contents: [u8],
+  before: Progress,
+  after: Progress,
+  events: [Event],
+  watched: Watchlist,
+  accepts: fn(Str, Str) -> Bool fails E,
+) -> Bool {
+  if not (before.offset <= after.offset <= contents.size) { return false }
+
+  lines = complete_lines(contents[before.offset..after.offset])
+  (after.offset == before.offset or contents[after.offset - 1] == '\n')
+    and has_absorbed(before, lines, watched, after)
+    and events == due(before, lines, watched, accepts)
+}
