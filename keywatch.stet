@@ -30,6 +30,8 @@ pub Checkpoint is Json { is_saved = true }
 
 // Returns the checkpoint for a log that has never been scanned.
 pub fn Checkpoint.new() -> Checkpoint {
+  claim result.progress.is_new()
+
   Checkpoint { progress: Progress(), tail_checksum: crc.crc32(0, []) }
 }
 

@@ -24,6 +24,10 @@ pub spec fn Progress.remembers(self, key: Text, value: Text) -> Bool {
   @history.get(key) is some(values) and values.has(value)
 }
 
+pub spec fn Progress.is_new(self) -> Bool {
+  @offset == 0 and @line_count == 0 and every key: Text, value: Text { not @remembers(key, value) }
+}
+
 // Examines the complete lines in `bytes`, which are the log's from `offset` on, and moves past
 // them. If the registry fails, this is left partway, and has to be thrown away.
 pub fn Progress.examine<E>(

@@ -2,6 +2,9 @@
 
 import io
 import ./keywatch { BatchSize, Checkpoint, Report, Watchlist }
+import ./progress { Progress }
+import ./records { meaning }
+import ./rules { Event, due, due_for_line, is_scan }
 
 pub data NoAnswer {}
 
@@ -21,4 +24,87 @@ pub fn scan_with_any_registry(
     (key, value) => answers.get((key, value)) else fail NoAnswer {},
     batch_size,
   )
+}
+
+// A scan stays correct when the log grows, so `lemmas.scans_join` covers any run of resumed scans.
+pub proof fn appending_spoils_no_scan(
+  contents: [u8],
+  added: [u8],
+  before: Progress,
+  after: Progress,
+  events: [Event],
+  watched: Watchlist,
+  accepts: fn(Str, Str) -> Bool,
+) {
+  require is_scan(contents, before, after, events, watched, accepts)
+  claim is_scan(contents + added, before, after, events, watched, accepts)
+
+  prove (contents + added)[before.offset..after.offset] == contents[before.offset..after.offset]
+}
+
+// Whether someone who is paged, and opens the log at that line, will find what they were told.
+spec fn is_borne_out(event: Event, lines: [List<u8>], watched: Watchlist) -> Bool {
+  match event {
+    :rejected(number, key, value) =>
+      watched.includes(key) and has_record(lines, number, key, value, watched)
+    :repeated(number, key, value) => watched.includes(key)
+      and has_record(lines, number, key, value, watched)
+      and any earlier in 1..number { has_record(lines, earlier, key, value, watched) }
+    :unreadable(number) =>
+      1 <= number <= lines.size and meaning(lines[number - 1], watched) is :unreadable
+  }
+}
+
+spec fn has_record(
+  lines: [List<u8>],
+  number: Int,
+  key: Text,
+  value: Text,
+  watched: Watchlist,
+) -> Bool {
+  1 <= number <= lines.size and meaning(lines[number - 1], watched) == :change(key, value)
+}
+
+// Nobody is paged about a key that they don't watch, a record that isn't there, or a value's first
+// use as if it were a repeat.
+pub proof fn no_false_alarm(
+  start: Progress,
+  lines: [List<u8>],
+  count: Int,
+  watched: Watchlist,
+  accepts: fn(Str, Str) -> Bool,
+) {
+  require start.is_new(), 0 <= count <= lines.size
+  decreases count
+  claim every event in due(start, lines[..count], watched, accepts) {
+    is_borne_out(event, lines, watched)
+  }
+
+  if count > 0 {
+    no_false_alarm(start, lines, count - 1, watched, accepts)
+    line_is_borne_out(start, lines, count - 1, watched, accepts)
+    prove lines[..count][..count - 1] == lines[..count - 1]
+  }
+}
+
+proof fn line_is_borne_out(
+  start: Progress,
+  lines: [List<u8>],
+  at: Int,
+  watched: Watchlist,
+  accepts: fn(Str, Str) -> Bool,
+) {
+  require start.is_new(), 0 <= at < lines.size
+  claim every event in due_for_line(start, lines[..at], lines[at], watched, accepts) {
+    is_borne_out(event, lines, watched)
+  }
+
+  unfold due_for_line(start, lines[..at], lines[at], watched, accepts)
+  if meaning(lines[at], watched) is :change(key, value) {
+    prove every i in 0..at {
+      if meaning(lines[..at][i], watched) == :change(key, value) {
+        has_record(lines, i + 1, key, value, watched)
+      }
+    }
+  }
 }

@@ -15,6 +15,10 @@ pub InvalidKey is Shown {
 // Fails if a key is empty, has an `=` or a line feed in it, or has space or a byte-order mark that
 // a record would lose.
 pub fn Watchlist.new(keys: [Text]) -> Watchlist fails InvalidKey {
+  claim if succeeds {
+    every key: Text { result.includes(key) == keys.has(key) }
+  }
+
   if keys.first_where(key => not is_possible_key(key)) is some(key) { fail InvalidKey { key } }
   Watchlist { keys: Set.of(keys) }
 }
