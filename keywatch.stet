@@ -25,6 +25,7 @@ const tail_size = 4096
 
 // Where a scan stopped, and the values that the watched keys had held by then.
 pub type Checkpoint { progress: Progress, tail_checksum: u32 }
+  where progress.line_count <= progress.offset, "has more lines than bytes"
 
 pub Checkpoint is Json { is_saved = true }
 

@@ -92,6 +92,7 @@ test "a damaged checkpoint isn't taken for a new one" {
     `{}`,
     `{"progress":{"offset":4,"line_count":1},"tail_checksum":0}`,
     `{"progress":{"offset":-1,"line_count":0,"history":{}},"tail_checksum":0}`,
+    `{"progress":{"offset":0,"line_count":72057594037927936,"history":{}},"tail_checksum":0}`,
   )
 
   expect json.decode_saved<Checkpoint>(saved) fails json.Error { .. }
