@@ -73,6 +73,7 @@ pub fn scan<E>(
   claim if succeeds { result.checkpoint.offset() >= origin.offset }
 
   // It reports what's due for the lines that it passes, and leaves none behind unless it says so.
+  // The exception lets a registry read files of its own.
   claim every contents: List<u8> {
     if succeeds and io.holds(log.name, contents) {
       is_scan(
@@ -84,7 +85,7 @@ pub fn scan<E>(
         accepts,
       ) and (result.stopped_early or not contents[result.checkpoint.offset()..].has('\n'))
     }
-  }
+  } except [accepts]
 
   claim if succeeds and result.stopped_early {
     batch_size is some(enough) and result.findings.size >= enough
