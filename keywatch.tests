@@ -116,3 +116,13 @@ test "batches add up to what one scan finds" {
 
   expect found == whole.findings and from == whole.checkpoint
 }
+
+test "a registry may read a file of its own" {
+  Fs.write_file("allowed", "1\n2\n")
+  Fs.write_file("log", "a=1\na=3\n")
+  report = scan(io.open("log"), Checkpoint(), watched, (_, value) => {
+    io.read_text("allowed").lines().has(value)
+  })
+
+  expect report.shown() == [`line 2: a = "3" was rejected`]
+}
