@@ -13,3 +13,15 @@
 4. I get a repeat alert exactly when the same key held that value earlier, while I was watching it.
 5. A key that I don't watch never alerts me.
 6. Asking my registry never changes it.
+
+## Other rules
+- A record is cut at its first `=`, and its value may be empty. ASCII space around the key and the value is dropped, which includes the CR of a CR LF, and so is a byte-order mark at the start of a line.
+- Apart from that, keys and values are compared byte for byte, so `On` isn't `on`, and `1.0` isn't `1`.
+- Lines are numbered from 1, and blank ones count but are otherwise ignored.
+- A line is unreadable if it has no `=` or no key, or if it gives a watched key a value that isn't UTF-8. It's reported once, isn't shown to the registry, and doesn't stop the scan.
+- A key that no record could have, such as an empty one or `a=b`, is refused when the watchlist is made.
+- A key that's taken off the watchlist keeps the history that it had, in case it's put back.
+- A scan stops at the size that the log had when it began. The rest is left for the next scan.
+- A batch ends after a whole read of the log, usually 64 KB, so it may have more findings than `batch_size`.
+- Only a regular file can be scanned. A pipe or a device is refused.
+- A saved checkpoint that's damaged is refused, and never taken for a new one. Damage that leaves it valid, such as a value deleted from its history, isn't noticed.
