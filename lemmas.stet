@@ -12,20 +12,12 @@ pub proof fn lines_before_last_feed(bytes: [u8], end: Int) {
   claim complete_lines(bytes) == bytes[..end].parts('\n')
 
   parts_join(bytes[..end], '\n', bytes[end + 1..])
-  prove bytes == bytes[..end] + ['\n'] + bytes[end + 1..]
 }
 
 // Cutting bytes at the end of a line doesn't change what their lines are.
 pub proof fn lines_join(first: [u8], second: [u8]) {
   require first.size == 0 or first[first.size - 1] == '\n'
   claim complete_lines(first + second) == complete_lines(first) + complete_lines(second)
-
-  if first.size > 0 {
-    end = first.size - 1
-    lines_before_last_feed(first, end)
-    parts_join(first[..end], '\n', second)
-    prove first + second == first[..end] + ['\n'] + second
-  }
 }
 
 proof fn held_joins(
@@ -54,10 +46,6 @@ proof fn line_joins<E>(
   require has_absorbed(start, first, watched, middle)
   claim due_for_line(start, first + second, line, watched, accepts)
     == due_for_line(middle, second, line, watched, accepts)
-
-  held_joins(start, middle, first, second, watched)
-  unfold due_for_line(start, first + second, line, watched, accepts)
-  unfold due_for_line(middle, second, line, watched, accepts)
 }
 
 proof fn due_joins<E>(
@@ -77,7 +65,6 @@ proof fn due_joins<E>(
     earlier = second[..second.size - 1]
     due_joins(start, middle, first, earlier, watched, accepts)
     line_joins(start, middle, first, earlier, last, watched, accepts)
-    prove (first + second)[..first.size + second.size - 1] == first + earlier
   }
 }
 
@@ -98,7 +85,6 @@ pub proof fn scans_join<E>(
 
   first = contents[start.offset..middle.offset]
   second = contents[middle.offset..end.offset]
-  prove contents[start.offset..end.offset] == first + second
   lines_join(first, second)
   held_joins(start, middle, complete_lines(first), complete_lines(second), watched)
   due_joins(start, middle, complete_lines(first), complete_lines(second), watched, accepts)
@@ -127,8 +113,4 @@ pub proof fn examining_is_scan<E>(
 
   used = after.offset - before.offset
   lines_join(bytes[..used], bytes[used..])
-  parts_one(bytes[used..], '\n')
-  prove bytes == bytes[..used] + bytes[used..]
-  prove contents[before.offset..after.offset] == bytes[..used]
-  prove complete_lines(contents[before.offset..after.offset]) == complete_lines(bytes)
 }

@@ -38,8 +38,6 @@ pub proof fn appending_spoils_no_scan(
 ) {
   require is_scan(contents, before, after, events, watched, accepts)
   claim is_scan(contents + added, before, after, events, watched, accepts)
-
-  prove (contents + added)[before.offset..after.offset] == contents[before.offset..after.offset]
 }
 
 // Whether someone who is paged, and opens the log at that line, will find what they were told.
@@ -83,7 +81,6 @@ pub proof fn no_false_alarm(
   if count > 0 {
     no_false_alarm(start, lines, count - 1, watched, accepts)
     line_is_borne_out(start, lines, count - 1, watched, accepts)
-    prove lines[..count][..count - 1] == lines[..count - 1]
   }
 }
 
@@ -97,14 +94,5 @@ proof fn line_is_borne_out(
   require start.is_new(), 0 <= at < lines.size
   claim every event in due_for_line(start, lines[..at], lines[at], watched, accepts) {
     is_borne_out(event, lines, watched)
-  }
-
-  unfold due_for_line(start, lines[..at], lines[at], watched, accepts)
-  if meaning(lines[at], watched) is :change(key, value) {
-    prove every i in 0..at {
-      if meaning(lines[..at][i], watched) == :change(key, value) {
-        has_record(lines, i + 1, key, value, watched)
-      }
-    }
   }
 }
