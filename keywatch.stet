@@ -93,9 +93,11 @@ pub fn scan<E>(
 
   // A pipe has no size, so it would pass for a log to which nothing is ever added.
   if log.stat().kind is not :file { fail log.error(:not_file) }
-  if checksum_before(log, from.offset()) != from.tail_checksum {
-    fail LogRewritten { name: log.name }
-  }
+
+  // The last bytes that were examined. The log may be replaced at any moment, so from here on it's
+  // compared with these, and the next checkpoint is made from them.
+  var tail = read_tail(log, from.offset())
+  if crc.crc32(0, tail) != from.tail_checksum { fail LogRewritten { name: log.name } }
 
   // What's added from now on is left for the next scan, so a busy writer can't keep this one going.
   size = log.size()
@@ -116,11 +118,19 @@ pub fn scan<E>(
 
     start = progress.offset
     bytes = read_up_to(log, start, min(wanted, size - start))
+    prove every contents: List<u8> {
+      if io.holds(log.name, contents) { appears_at(contents, bytes, start) }
+    }
+
+    // This comes after the read, to show that those bytes are from the same log as the tail.
+    confirm_tail(log, start, tail)
+
     spec before = progress
     spec reported = events_of(found)
     fresh = progress.examine(bytes, watched, accepts)
     spec added = events_of(fresh)
     found.append(fresh)
+    tail = tail_after(tail, bytes[..progress.offset - start])
     prove events_of(found) == reported + added
     prove every contents: List<u8> {
       if io.holds(log.name, contents) {
@@ -137,14 +147,23 @@ pub fn scan<E>(
     wanted = if progress.offset == start { wanted * 2 } else { chunk_size }
   }
 
-  tail_checksum = checksum_before(log, progress.offset)
-  Report { findings: found, checkpoint: Checkpoint { progress, tail_checksum }, stopped_early }
+  confirm_tail(log, progress.offset, tail)
+  checkpoint = Checkpoint { progress, tail_checksum: crc.crc32(0, tail) }
+  Report { findings: found, checkpoint, stopped_early }
 }
 
-fn checksum_before(log: io.File, offset: Size) -> u32 {
+fn read_tail(log: io.File, offset: Size) -> List<u8> {
   size = min(offset, tail_size)
-  tail = log.read_exact(offset - size, size) else fail LogRewritten { name: log.name }
-  crc.crc32(0, tail)
+  log.read_exact(offset - size, size) else fail LogRewritten { name: log.name }
+}
+
+fn confirm_tail(log: io.File, offset: Size, tail: [u8]) {
+  if read_tail(log, offset) != tail { fail LogRewritten { name: log.name } }
+}
+
+fn tail_after(tail: [u8], examined: [u8]) -> List<u8> {
+  newest = examined.last_items(tail_size)
+  tail.last_items(tail_size - newest.size) + newest
 }
 
 // The log may end sooner than its size said, since a writer may take back a half-written record.
