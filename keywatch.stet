@@ -9,7 +9,7 @@ import json { Json }
 import ./findings
 import ./progress { Progress }
 import ./records
-import ./rules { events_of, is_scan }
+import ./rules { events_of, has_tail, is_scan, tail_of }
 import ./lemmas
 
 pub type Watchlist = records.Watchlist
@@ -32,8 +32,14 @@ pub Checkpoint is Json { is_saved = true }
 // Returns the checkpoint for a log that has never been scanned.
 pub fn Checkpoint.new() -> Checkpoint {
   claim result.progress.is_new()
+  claim every contents: List<u8> { result.fits(contents) }
 
   Checkpoint { progress: Progress(), tail_checksum: crc.crc32(0, []) }
+}
+
+// Whether this log passes for the one that was scanned.
+pub spec fn Checkpoint.fits(self, contents: [u8]) -> Bool {
+  has_tail(contents, @progress.offset, @tail_checksum)
 }
 
 // How many of the log's bytes have been examined.
@@ -87,6 +93,16 @@ pub fn scan<E>(
     }
   } except [accepts]
 
+  // It refuses a log that doesn't fit the checkpoint, and no other. The next checkpoint fits too.
+  claim every contents: List<u8> {
+    if io.holds(log.name, contents) {
+      (if fails LogRewritten(_) { not (old from).fits(contents) })
+        and (if succeeds {
+          (old from).fits(contents) and result.checkpoint.fits(contents)
+        })
+    }
+  } except [accepts]
+
   claim if succeeds and result.stopped_early {
     batch_size is some(enough) and result.findings.size >= enough
   }
@@ -111,6 +127,10 @@ pub fn scan<E>(
       if io.holds(log.name, contents) {
         is_scan(contents, origin, progress, events_of(found), watched, accepts)
       }
+    }
+
+    invariant every contents: List<u8> {
+      if io.holds(log.name, contents) { tail == tail_of(contents, progress.offset) }
     }
 
     stopped_early = batch_size is some(enough) and found.size >= enough
@@ -153,6 +173,15 @@ pub fn scan<E>(
 }
 
 fn read_tail(log: io.File, offset: Size) -> List<u8> {
+  claim every contents: List<u8> {
+    if io.holds(log.name, contents) {
+      (if fails LogRewritten(_) { offset > contents.size })
+        and (if succeeds {
+          offset <= contents.size and result == tail_of(contents, offset)
+        })
+    }
+  }
+
   size = min(offset, tail_size)
   log.read_exact(offset - size, size) else fail LogRewritten { name: log.name }
 }
@@ -162,6 +191,8 @@ fn confirm_tail(log: io.File, offset: Size, tail: [u8]) {
 }
 
 fn tail_after(tail: [u8], examined: [u8]) -> List<u8> {
+  claim result == tail_of(tail + examined, tail.size + examined.size)
+
   newest = examined.last_items(tail_size)
   tail.last_items(tail_size - newest.size) + newest
 }

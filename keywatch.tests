@@ -50,6 +50,32 @@ test "a log that has been replaced is refused, even once it's as long as the old
   expect scan_of(start + ending, checkpoint) fails LogRewritten { name: "log" }
 }
 
+test "the last 4096 bytes that were scanned are what's compared" {
+  // The second log's last read is shorter than that, and the third's is of a half-written record.
+  complete = "other=1\n".repeat(each(1000, chunk_size / 8 + 1, chunk_size / 8))
+  log = (complete + "a=").into_bytes()
+  checkpoint = scan_of(log).checkpoint
+
+  distance = each(0, 1, 17, 2048, 4096, 4097)
+  var edited = copy log
+  edited[complete.size - distance] = '#'
+  if 1 <= distance <= 4096 {
+    expect scan_of(edited, checkpoint) fails LogRewritten { name: "log" }
+  } else {
+    expect scan_of(edited, checkpoint).checkpoint == checkpoint
+  }
+}
+
+// If this changed, every checkpoint that users have saved would be refused.
+test "a checkpoint that an earlier version saved still fits its log" {
+  log = "a=1\n" + "other=1\n".repeat(1000)
+  saved = `{"progress":{"offset":8004,"line_count":1001,"history":{"a":["1"]}},`
+    + `"tail_checksum":351695737}`
+  expect json.encode(scan_of(log).checkpoint) == saved
+  expect scan_of(log + "a=1\n", json.decode_saved<Checkpoint>(saved)).shown()
+    == [`line 1002: a = "1" was repeated`]
+}
+
 test "only a regular file can be scanned" {
   path: Path = each("/dev/null", ".")
   expect scan(io.open(path), Checkpoint(), watched, accepts) fails io.Error {

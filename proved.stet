@@ -1,10 +1,11 @@
 // This file is only here for its proofs, and the package's users can't import it.
 
+import crc
 import io
 import ./keywatch { BatchSize, Checkpoint, Report, Watchlist }
 import ./progress { Progress }
 import ./records { meaning }
-import ./rules { Event, due, due_for_line, is_scan }
+import ./rules { Event, due, due_for_line, is_scan, tail_of }
 
 pub data NoAnswer {}
 
@@ -38,6 +39,32 @@ pub proof fn appending_spoils_no_scan(
 ) {
   require is_scan(contents, before, after, events, watched, accepts)
   claim is_scan(contents + added, before, after, events, watched, accepts)
+}
+
+// A log that has only been added to is never refused, however large it gets.
+pub proof fn appending_is_no_rewrite(checkpoint: Checkpoint, contents: [u8], added: [u8]) {
+  require checkpoint.fits(contents)
+  claim checkpoint.fits(contents + added)
+
+  prove tail_of(contents + added, checkpoint.offset()) == tail_of(contents, checkpoint.offset())
+}
+
+pub proof fn cutting_is_noticed(checkpoint: Checkpoint, contents: [u8]) {
+  require contents.size < checkpoint.offset()
+  claim not checkpoint.fits(contents)
+}
+
+// Each of the last 4096 bytes counts. A wider edit could happen to keep the checksum.
+pub proof fn changed_byte_is_noticed(checkpoint: Checkpoint, contents: [u8], at: Int, byte: u8) {
+  require checkpoint.fits(contents), 0 <= at, 1 <= checkpoint.offset() - at <= 4096
+  require byte != contents[at]
+  claim not checkpoint.fits(contents.with_item_at(at, byte))
+
+  tail = tail_of(contents, checkpoint.offset())
+  in_tail = at - (checkpoint.offset() - tail.size)
+  prove tail_of(contents.with_item_at(at, byte), checkpoint.offset())
+    == tail.with_item_at(in_tail, byte)
+  crc.crc32_shows_change(0, tail, in_tail, byte)
 }
 
 // Whether someone who is paged, and opens the log at that line, will find what they were told.

@@ -1,5 +1,6 @@
 // What a scan has to do, in terms that claims use. None of this is built.
 
+import crc
 import ./findings { Finding }
 import ./progress { Progress }
 import ./records { Watchlist, meaning }
@@ -107,4 +108,16 @@ pub spec fn is_scan<E>(
   (after.offset == before.offset or contents[after.offset - 1] == '\n')
     and has_absorbed(before, lines, watched, after)
     and events == due(before, lines, watched, accepts)
+}
+
+// The last 4 KB before the offset. The size is README.md's, and isn't taken from the code.
+pub spec fn tail_of(contents: [u8], offset: Int) -> [u8] {
+  require 0 <= offset <= contents.size
+
+  contents[max(0, offset - 4096)..offset]
+}
+
+// Whether the log reaches the offset, and its last 4 KB before that have this checksum.
+pub spec fn has_tail(contents: [u8], offset: Int, checksum: u32) -> Bool {
+  0 <= offset <= contents.size and crc.crc32_of(0, tail_of(contents, offset)) == checksum
 }
