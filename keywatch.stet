@@ -103,6 +103,15 @@ pub fn scan<E>(
     }
   } except [accepts]
 
+  // It makes up no error of the disk's. It can't make up an `E`, which only the registry has.
+  claim if fails io.Error(_) {
+    io.File.stat failed _
+      or io.File.size failed _
+      or io.File.read_exact failed _
+      or io.File.read_at failed _
+      or any io.File.stat(_) returned stat { stat.kind is not :file }
+  } except [accepts]
+
   claim if succeeds and result.stopped_early {
     batch_size is some(enough) and result.findings.size >= enough
   }
@@ -122,7 +131,10 @@ pub fn scan<E>(
   // A read that has no complete line is tried again at twice the size.
   var wanted = chunk_size, stopped_early = false
   while progress.offset < size {
+    // Each pass moves on, or asks for more of what's left.
+    decreases (size - progress.offset, max(0, size - progress.offset + 1 - wanted))
     invariant not stopped_early and wanted >= 1 and progress.offset >= origin.offset
+    invariant progress.line_count <= progress.offset
     invariant every contents: List<u8> {
       if io.holds(log.name, contents) {
         is_scan(contents, origin, progress, events_of(found), watched, accepts)

@@ -38,6 +38,8 @@ pub fn Progress.examine<E>(
 ) -> List<Finding> fails E {
   spec lines = complete_lines(bytes)
 
+  require @line_count <= @offset, @offset + bytes.size <= Size.largest()
+  claim if succeeds { @line_count <= @offset }
   claim if succeeds { is_end_of_complete_lines(bytes, @offset - old @offset) }
   claim if succeeds { has_absorbed(old self, lines, watched, self) }
   claim if succeeds { events_of(result) == due(old self, lines, watched, accepts) }

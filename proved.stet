@@ -18,6 +18,9 @@ pub fn scan_with_any_registry(
   answers: Map<(Text, Text), Bool>,
   batch_size: BatchSize?,
 ) -> Report {
+  // This isn't on `scan` itself, where it would forbid a user's registry to panic.
+  claim never panics
+
   keywatch.scan(
     log,
     from,

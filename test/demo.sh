@@ -62,3 +62,16 @@ expect "$(cat out)" ''
 echo 'mode=m1' >> large
 ./demo large large-state > out
 expect "$(cat out)" 'line 5000002: mode = "m1" was repeated'
+
+echo "It scans across the 4 GB mark, and resumes beyond it."
+# The part that has been scanned is a hole, apart from its last 4096 bytes.
+truncate -s $((4294967292 - 4096)) huge
+yes other=1 | head -n 512 >> huge
+echo '{"progress":{"offset":4294967292,"line_count":9,"history":{}},"tail_checksum":351695737}' \
+  > huge-state
+printf 'tls=1.0\ntls=1.3\n' >> huge
+./demo huge huge-state > out
+expect "$(cat out)" 'line 10: tls = "1.0" was rejected'
+echo 'tls=1.3' >> huge
+./demo huge huge-state > out
+expect "$(cat out)" 'line 12: tls = "1.3" was repeated'
