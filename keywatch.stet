@@ -112,6 +112,17 @@ pub fn scan<E>(
       or any io.File.stat(_) returned stat { stat.kind is not :file }
   } except [accepts]
 
+  // It asks for the log's size once, before it reads any record, and stops there even if the log
+  // grows. So this claim doesn't depend on `io.holds`.
+  claim io.File.size.calls.size <= 1 except [accepts]
+  claim before io.File.read_at(_, at, into) {
+    any io.File.size(_) returned limit { at + into.size <= limit }
+  } except [accepts]
+
+  claim if succeeds {
+    any io.File.size(_) returned limit { result.checkpoint.offset() <= max(limit, origin.offset) }
+  } except [accepts]
+
   claim if succeeds and result.stopped_early {
     batch_size is some(enough) and result.findings.size >= enough
   }

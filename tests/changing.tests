@@ -63,6 +63,18 @@ test "a log that's renamed away during a scan is finished, and the next scan ref
   expect scan(report.checkpoint) fails LogRewritten { name: "log" }
 }
 
+test "what's added during a scan is left for the next one" {
+  // The log may end in half a record, which is finished during the scan.
+  start = each("a=WAIT\n", long_log("1"))
+  Fs.write_file("log", start + each("", "a=ba"))
+  first = scan_while_it_becomes(start + "a=bad\n")
+  expect first.findings.is_empty() and not first.stopped_early
+  expect first.checkpoint.offset() == start.size
+
+  expect scan(first.checkpoint).shown()
+    == ["line {start.count("\n") + 1}: a = \"bad\" was rejected"]
+}
+
 // A disk on which the log is overwritten just before one of its reads, counting from 1.
 type Overwriter { before_read: Int, contents: Text, reads: Int = 0 }
 
