@@ -7,9 +7,9 @@ import crc
 import io
 import json { Json }
 import ./findings
-import ./progress { Progress }
+import ./progress { Progress, ask }
 import ./records
-import ./rules { events_of, has_tail, is_scan, tail_of }
+import ./rules { events_of, has_tail, is_scan, records_between, tail_of }
 import ./lemmas
 
 pub type Watchlist = records.Watchlist
@@ -123,6 +123,16 @@ pub fn scan<E>(
     any io.File.size(_) returned limit { result.checkpoint.offset() <= max(limit, origin.offset) }
   } except [accepts]
 
+  // The registry is asked as often as there are watched records, and its failure isn't hidden.
+  claim every contents: List<u8> {
+    if succeeds and io.holds(log.name, contents) {
+      ask.calls.size
+        == records_between(contents, origin.offset, result.checkpoint.offset(), watched)
+    }
+  } except [accepts]
+
+  claim if succeeds { ask never failed _ }
+
   claim if succeeds and result.stopped_early {
     batch_size is some(enough) and result.findings.size >= enough
   }
@@ -156,6 +166,13 @@ pub fn scan<E>(
       if io.holds(log.name, contents) { tail == tail_of(contents, progress.offset) }
     }
 
+    invariant ask never failed _
+    invariant every contents: List<u8> {
+      if io.holds(log.name, contents) {
+        ask.calls.size == records_between(contents, origin.offset, progress.offset, watched)
+      }
+    }
+
     stopped_early = batch_size is some(enough) and found.size >= enough
     if stopped_early { break }
 
@@ -183,6 +200,16 @@ pub fn scan<E>(
       if io.holds(log.name, contents) {
         lemmas.examining_is_scan(contents, bytes, before, progress, watched, accepts)
         lemmas.scans_join(contents, origin, before, progress, reported, added, watched, accepts)
+      }
+    }
+
+    prove every contents: List<u8> {
+      if io.holds(log.name, contents) {
+        ask.calls.size == records_between(contents, origin.offset, progress.offset, watched)
+      }
+    } by {
+      if io.holds(log.name, contents) {
+        lemmas.counts_join(contents, bytes, origin.offset, start, progress.offset, watched)
       }
     }
 

@@ -4,7 +4,7 @@ import ./progress { Progress }
 import ./records { Watchlist }
 import ./rules {
   Event, complete_lines, due, due_for_line, has_absorbed, is_end_of_complete_lines, is_scan,
-  was_held,
+  record_count, records_between, was_held,
 }
 
 pub proof fn lines_before_last_feed(bytes: [u8], end: Int) {
@@ -113,4 +113,27 @@ pub proof fn examining_is_scan<E>(
 
   used = after.offset - before.offset
   lines_join(bytes[..used], bytes[used..])
+}
+
+// The records in the bytes that were read at `middle` add to those that came before.
+pub proof fn counts_join(
+  contents: [u8],
+  bytes: [u8],
+  start: Int,
+  middle: Int,
+  end: Int,
+  watched: Watchlist,
+) {
+  require 0 <= start <= middle, appears_at(contents, bytes, middle)
+  require middle == start or contents[middle - 1] == '\n'
+  require is_end_of_complete_lines(bytes, end - middle)
+  claim records_between(contents, start, end, watched)
+    == records_between(contents, start, middle, watched)
+      + record_count(complete_lines(bytes), watched)
+
+  used = end - middle
+  lines_join(bytes[..used], bytes[used..])
+  lines_join(contents[start..middle], bytes[..used])
+  prove contents[start..end] == contents[start..middle] + bytes[..used]
+  prove complete_lines(bytes) == complete_lines(bytes[..used])
 }

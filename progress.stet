@@ -5,6 +5,7 @@ import ./findings { Alert, Finding }
 import ./records { Watchlist }
 import ./rules {
   complete_lines, due, due_for_line, events_of, has_absorbed, is_end_of_complete_lines,
+  record_count,
 }
 import ./lemmas
 
@@ -43,6 +44,8 @@ pub fn Progress.examine<E>(
   claim if succeeds { is_end_of_complete_lines(bytes, @offset - old @offset) }
   claim if succeeds { has_absorbed(old self, lines, watched, self) }
   claim if succeeds { events_of(result) == due(old self, lines, watched, accepts) }
+  claim if succeeds { ask.calls.size == record_count(lines, watched) }
+  claim fails == (ask failed _)
 
   var found = List<Finding>()
   end = bytes.find_last('\n') else return found
@@ -53,6 +56,7 @@ pub fn Progress.examine<E>(
     invariant 0 <= done <= lines.size and _rest.remaining() == lines[done..]
     invariant has_absorbed(old self, lines[..done], watched, self)
     invariant events_of(found) == due(old self, lines[..done], watched, accepts)
+    invariant ask.calls.size == record_count(lines[..done], watched) and ask never failed _
 
     @line_count += 1
     line_number = @line_count
@@ -60,7 +64,7 @@ pub fn Progress.examine<E>(
       :ignored => {}
       :unreadable => found.push(:unreadable(line_number))
       :change(key, value) => {
-        if not accepts(key, value) {
+        if not ask(key, value, accepts) {
           found.push(:alert(Alert { line_number, key, value, reason: :rejected }))
         }
 
@@ -74,4 +78,13 @@ pub fn Progress.examine<E>(
 
   @offset += end + 1
   found
+}
+
+// Always ask the registry through this, since a claim can only count a named function's calls.
+pub fn ask<E>(
+  key: Str,
+  value: Str,
+  accepts: readonly fn(key: Str, value: Str) -> Bool fails E,
+) -> Bool fails E {
+  accepts(key, value)
 }

@@ -80,6 +80,17 @@ pub spec fn due<E>(
   due(from, earlier, watched, accepts) + due_for_line(from, earlier, last, watched, accepts)
 }
 
+// How many of these lines are records of watched keys.
+pub spec fn record_count(lines: [List<u8>], watched: Watchlist) -> Int {
+  lines.count(line => meaning(line, watched) is :change(_, _))
+}
+
+pub spec fn records_between(contents: [u8], start: Int, end: Int, watched: Watchlist) -> Int {
+  opaque
+  if not (0 <= start <= end <= contents.size) { return 0 }
+  record_count(complete_lines(contents[start..end]), watched)
+}
+
 // Whether `after` has counted these lines since `before`, and remembers their values and no others.
 pub spec fn has_absorbed(
   before: Progress,

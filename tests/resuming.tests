@@ -6,7 +6,7 @@ import json
 import keywatch { Alert, Checkpoint, Finding, Watchlist }
 import system { FakeDisk }
 
-with Fs, Disk, FileInfo, FileControl = FakeDisk.new()
+with Fs, Disk, FileInfo, FileControl = FakeDisk.new(), Registry = FakeRegistry {}
 
 type Key = mode | level | unwatched
 type Value = on | off | bad | green
@@ -45,12 +45,30 @@ fn expected_findings(entries: [Entry]) -> List<Finding> {
   found
 }
 
-fn accepts(key: Str, value: Str) -> Bool { value != "bad" and (key != "level" or value != "off") }
+fn expected_questions(entries: [Entry]) -> List<Text> {
+  entries
+    .filter_map(entry => entry.change())
+    .filter(((key, _)) => key is not :unwatched)
+    .map(((key, value)) => "{key.name}={value.name}")
+}
+
+port Registry {
+  accepts(key: Str, value: Str) readonly -> Bool
+}
+
+shared type FakeRegistry { questions: List<Text> = [] }
+
+FakeRegistry is Registry {
+  fn accepts(edit self, key: Str, value: Str) -> Bool {
+    @questions.push("{key}={value}")
+    value != "bad" and (key != "level" or value != "off")
+  }
+}
 
 // One run of a program on a timer, which keeps nothing in memory for the next.
 fn run(saved: Str) -> (List<Finding>, Text) {
   from = json.decode_saved<Checkpoint>(saved)
-  report = keywatch.scan(io.open("log"), from, Watchlist(["mode", "level"]), accepts)
+  report = keywatch.scan(io.open("log"), from, Watchlist(["mode", "level"]), Registry.accepts)
   (report.findings, json.encode(report.checkpoint))
 }
 
@@ -71,8 +89,16 @@ test "scans between any writes find what the model does" (
 
     complete = entries[..log[..written].count(byte => byte == '\n')]
     expect found == expected_findings(complete)
+    expect Registry.questions == expected_questions(complete)
     expect json.decode<Checkpoint>(saved).offset() == complete.sum(entry => entry.line().size)
   }
+}
+
+test "the registry is asked once about each record, even one that takes several reads" {
+  long = "x".repeat(200_000)
+  Fs.write_file("log", "mode=on\nlevel={long}\nunwatched=on\nmode=on\nmode=bad\nlevel=")
+  _ = run(run(json.encode(Checkpoint())).1)
+  expect Registry.questions == ["mode=on", "level={long}", "mode=on", "mode=bad"]
 }
 
 test "a scan that's retried after a disk error loses nothing and repeats nothing" {
