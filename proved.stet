@@ -2,6 +2,7 @@
 
 import crc
 import io
+import json
 import ./keywatch { BatchSize, Checkpoint, Report, Watchlist }
 import ./progress { Progress }
 import ./records { meaning }
@@ -68,6 +69,11 @@ pub proof fn changed_byte_is_noticed(checkpoint: Checkpoint, contents: [u8], at:
   prove tail_of(contents.with_item_at(at, byte), checkpoint.offset())
     == tail.with_item_at(in_tail, byte)
   crc.crc32_shows_change(0, tail, in_tail, byte)
+}
+
+// A saved checkpoint can always be loaded, and is then the same, whatever keys and values it has.
+pub proof fn saving_loses_nothing(checkpoint: Checkpoint) {
+  claim json.decode_saved<Checkpoint>(json.encode(checkpoint)) == checkpoint
 }
 
 // Whether someone who is paged, and opens the log at that line, will find what they were told.

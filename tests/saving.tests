@@ -1,0 +1,92 @@
+// A checkpoint keeps any key or value exactly when it's saved as JSON.
+
+import io
+import json
+import keywatch { Alert, Checkpoint, Finding, Report, Watchlist }
+import system { FakeDisk }
+
+with Fs, Disk, FileInfo, FileControl = FakeDisk.new()
+
+fn scan_of(contents: Str, from: Checkpoint, watched: Watchlist) -> Report {
+  Fs.write_file("log", contents)
+  keywatch.scan(io.open("log"), from, watched, (_, _) => true)
+}
+
+// Gives the key each of these different values, saves the checkpoint, and gives it them again.
+// Each has to be new the first time, and a repeat the second.
+fn expect_remembered(key: Text, values: [Text]) {
+  watched = Watchlist([key])
+  log = values.map(value => "{key}={value}\n").join("")
+  first = scan_of(log, Checkpoint(), watched)
+  expect first.findings.is_empty()
+
+  loaded = json.decode_saved<Checkpoint>(json.encode(first.checkpoint))
+  expect loaded == first.checkpoint
+
+  var repeats = List<Finding>()
+  for index, value in values {
+    line_number = values.size + index + 1
+    repeats.push(:alert(Alert { line_number, key, value, reason: :repeated }))
+  }
+
+  expect scan_of(log + log, loaded, watched).findings == repeats
+}
+
+// Several of these would become another of them if they were escaped or normalized wrongly.
+const awkward: List<Text> = [
+  `"`,
+  `""`,
+  `\"`,
+  `\`,
+  `\\`,
+  `"],"x":["`,
+  `{"a":1}`,
+  "/",
+  `\/`,
+  "null",
+  "__proto__",
+  "1",
+  "1.0",
+  "A",
+  `\u0041`,
+  "a\tb",
+  `a\tb`,
+  "a\rb",
+  "a\u{0}b",
+  "a",
+  "\u{0}",
+  "\u{1b}[31m",
+  "\u{7f}",
+  "\u{85}",
+  "\u{a0}",
+  "\u{2028}",
+  "a\u{feff}",
+  "\u{fffd}",
+  "\u{ffff}",
+  "\u{10ffff}",
+  "\u{e9}",
+  "e\u{301}",
+  "größe",
+  "значение",
+  "設定",
+  "إعداد",
+  "🔑",
+  `\ud83d\udd11`,
+  `\ud83d`,
+]
+
+test "quotes, control characters and other scripts survive being saved, in a key or a value" {
+  expect_remembered(awkward[each(0..awkward.size)], awkward + ["", "=", "\u{feff}"])
+}
+
+test "each ASCII character that a record can hold survives being saved" {
+  values = List.filled_by(128, code => "<{Char(u8(code))}>").filter(value => value != "<\n>")
+  expect_remembered("key", values)
+}
+
+test "any key and values survive being saved" (key: Text, texts: List<Text>) {
+  // A record has no line feed, its key has no equals sign, and neither ends in padding.
+  possible_key = "<{key.replace("\n", "").replace("=", "")}>"
+  values = texts.map(text => copy text.replace("\n", "").trim())
+  expect_remembered(possible_key, Set.of(values).keys())
+}
