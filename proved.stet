@@ -6,7 +6,7 @@ import json
 import ./keywatch { BatchSize, Checkpoint, Report, Watchlist }
 import ./progress { Progress }
 import ./records { meaning }
-import ./rules { Event, due, due_for_line, is_scan, tail_of }
+import ./rules { Event, due, due_for_line, is_rejected, is_scan, tail_of }
 
 pub data NoAnswer {}
 
@@ -77,10 +77,16 @@ pub proof fn saving_loses_nothing(checkpoint: Checkpoint) {
 }
 
 // Whether someone who is paged, and opens the log at that line, will find what they were told.
-spec fn is_borne_out(event: Event, lines: [List<u8>], watched: Watchlist) -> Bool {
+spec fn is_borne_out(
+  event: Event,
+  lines: [List<u8>],
+  watched: Watchlist,
+  accepts: fn(Str, Str) -> Bool,
+) -> Bool {
   match event {
-    :rejected(number, key, value) =>
-      watched.includes(key) and has_record(lines, number, key, value, watched)
+    :rejected(number, key, value) => watched.includes(key)
+      and has_record(lines, number, key, value, watched)
+      and is_rejected(key, value, accepts)
     :repeated(number, key, value) => watched.includes(key)
       and has_record(lines, number, key, value, watched)
       and any earlier in 1..number { has_record(lines, earlier, key, value, watched) }
@@ -99,8 +105,8 @@ spec fn has_record(
   1 <= number <= lines.size and meaning(lines[number - 1], watched) == :change(key, value)
 }
 
-// Nobody is paged about a key that they don't watch, a record that isn't there, or a value's first
-// use as if it were a repeat.
+// Nobody is paged about a key that they don't watch, a record that isn't there, a value that their
+// registry accepts as if it were rejected, or a value's first use as if it were a repeat.
 pub proof fn no_false_alarm(
   start: Progress,
   lines: [List<u8>],
@@ -111,7 +117,7 @@ pub proof fn no_false_alarm(
   require start.is_new(), 0 <= count <= lines.size
   decreases count
   claim every event in due(start, lines[..count], watched, accepts) {
-    is_borne_out(event, lines, watched)
+    is_borne_out(event, lines, watched, accepts)
   }
 
   if count > 0 {
@@ -129,6 +135,43 @@ proof fn line_is_borne_out(
 ) {
   require start.is_new(), 0 <= at < lines.size
   claim every event in due_for_line(start, lines[..at], lines[at], watched, accepts) {
-    is_borne_out(event, lines, watched)
+    is_borne_out(event, lines, watched, accepts)
+  }
+}
+
+// Whatever someone could find by reading the log, they're told.
+pub proof fn no_missed_alarm(
+  start: Progress,
+  lines: [List<u8>],
+  event: Event,
+  watched: Watchlist,
+  accepts: fn(Str, Str) -> Bool,
+) {
+  require start.is_new(), is_borne_out(event, lines, watched, accepts)
+  claim due(start, lines, watched, accepts).has(event)
+
+  at = match event {
+    :rejected(number, _, _) | :repeated(number, _, _) | :unreadable(number) => number - 1
+  }
+
+  prove due_for_line(start, lines[..at], lines[at], watched, accepts).has(event)
+  stays_due(start, lines, at, event, watched, accepts)
+}
+
+proof fn stays_due(
+  start: Progress,
+  lines: [List<u8>],
+  at: Int,
+  event: Event,
+  watched: Watchlist,
+  accepts: fn(Str, Str) -> Bool,
+) {
+  require 0 <= at < lines.size
+  require due_for_line(start, lines[..at], lines[at], watched, accepts).has(event)
+  decreases lines.size
+  claim due(start, lines, watched, accepts).has(event)
+
+  if at < lines.size - 1 {
+    stays_due(start, lines[..lines.size - 1], at, event, watched, accepts)
   }
 }
