@@ -5,7 +5,7 @@ import io
 import json
 import ./keywatch { BatchSize, Checkpoint, Report, Watchlist }
 import ./progress { Progress }
-import ./records { meaning }
+import ./records { is_watchable, meaning }
 import ./rules { Event, due, due_for_line, is_rejected, is_scan, tail_of }
 
 pub data NoAnswer {}
@@ -74,6 +74,12 @@ pub proof fn changed_byte_is_noticed(checkpoint: Checkpoint, contents: [u8], at:
 // A saved checkpoint can always be loaded, and is then the same, whatever keys and values it has.
 pub proof fn saving_loses_nothing(checkpoint: Checkpoint) {
   claim json.decode_saved<Checkpoint>(json.encode(checkpoint)) == checkpoint
+}
+
+// A key on a watchlist is recognized in its record, so watching it never silently watches nothing.
+pub proof fn watched_key_is_found(key: Text, value: Text, watched: Watchlist) {
+  require is_watchable(key), watched.includes(key)
+  claim meaning(key.bytes + ['='] + value.bytes, watched) == :change(key, value.trim())
 }
 
 // Whether someone who is paged, and opens the log at that line, will find what they were told.

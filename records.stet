@@ -15,6 +15,7 @@ pub InvalidKey is Shown {
 // Fails if a key is empty, has an `=` or a line feed in it, or has space or a byte-order mark that
 // a record would lose.
 pub fn Watchlist.new(keys: [Text]) -> Watchlist fails InvalidKey {
+  claim succeeds == every key in keys { is_watchable(key) }
   claim if succeeds {
     every key: Text { result.includes(key) == keys.has(key) }
   }
@@ -26,6 +27,8 @@ pub fn Watchlist.new(keys: [Text]) -> Watchlist fails InvalidKey {
 pub fn Watchlist.has(self, key: Str) -> Bool { @keys.has(key) }
 
 fn is_possible_key(key: Str) -> Bool {
+  claim result == is_watchable(key)
+
   not key.is_empty()
     and not key.has('=')
     and not key.has('\n')
@@ -78,3 +81,12 @@ pub spec fn meaning(line: [u8], watched: Watchlist) -> Meaning {
 }
 
 pub spec fn Watchlist.includes(self, key: Str) -> Bool { @keys.has(key) }
+
+pub spec fn is_watchable(key: [u8]) -> Bool {
+  key.size > 0
+    and not key.has('=')
+    and not key.has('\n')
+    and not key[0].is_space()
+    and not key[key.size - 1].is_space()
+    and not key.starts_with("\u{feff}")
+}
