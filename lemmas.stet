@@ -86,6 +86,8 @@ pub proof fn scans_join<E>(
   first = contents[start.offset..middle.offset]
   second = contents[middle.offset..end.offset]
   lines_join(first, second)
+
+  // The second scan's history is the first's, with what the first one examined.
   held_joins(start, middle, complete_lines(first), complete_lines(second), watched)
   due_joins(start, middle, complete_lines(first), complete_lines(second), watched, accepts)
 }
@@ -134,6 +136,5 @@ pub proof fn counts_join(
   used = end - middle
   lines_join(bytes[..used], bytes[used..])
   lines_join(contents[start..middle], bytes[..used])
-  prove contents[start..end] == contents[start..middle] + bytes[..used]
   prove complete_lines(bytes) == complete_lines(bytes[..used])
 }

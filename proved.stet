@@ -49,8 +49,6 @@ pub proof fn appending_spoils_no_scan(
 pub proof fn appending_is_no_rewrite(checkpoint: Checkpoint, contents: [u8], added: [u8]) {
   require checkpoint.fits(contents)
   claim checkpoint.fits(contents + added)
-
-  prove tail_of(contents + added, checkpoint.offset()) == tail_of(contents, checkpoint.offset())
 }
 
 pub proof fn cutting_is_noticed(checkpoint: Checkpoint, contents: [u8]) {
@@ -68,6 +66,8 @@ pub proof fn changed_byte_is_noticed(checkpoint: Checkpoint, contents: [u8], at:
   in_tail = at - (checkpoint.offset() - tail.size)
   prove tail_of(contents.with_item_at(at, byte), checkpoint.offset())
     == tail.with_item_at(in_tail, byte)
+
+  // Changing one byte always changes a CRC.
   crc.crc32_shows_change(0, tail, in_tail, byte)
 }
 
@@ -160,7 +160,6 @@ pub proof fn no_missed_alarm(
     :rejected(number, _, _) | :repeated(number, _, _) | :unreadable(number) => number - 1
   }
 
-  prove due_for_line(start, lines[..at], lines[at], watched, accepts).has(event)
   stays_due(start, lines, at, event, watched, accepts)
 }
 
