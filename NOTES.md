@@ -12,7 +12,10 @@
 3. I'm alerted whenever a watched key takes a value that my registry rejects, and never told that it rejected one that it accepts.
 4. I get a repeat alert exactly when the same key held that value earlier, while I was watching it.
 5. A key that I don't watch never alerts me.
-6. Asking my registry never changes it.
+6. Asking my registry never changes it, and a scan asks it once about each record of a watched key.
+7. A log that was cut or replaced, even during a scan, isn't taken for the one that was scanned, as far as the last 4 KB before my offset can tell.
+8. A scan of a log that has only been added to succeeds, unless the disk or my registry fails.
+9. A checkpoint that I save and load is the same one.
 
 ## Other rules
 - A record is cut at its first `=`, and its value may be empty. ASCII space around the key and the value is dropped, which includes the CR of a CR LF, and so is a byte-order mark at the start of a line.

@@ -34,7 +34,7 @@ fn main() {
 
 - The log has one `key=value` record on each line. A record is complete once its line feed is written.
 - A finding is an `:alert(alert)` or an `:unreadable(line_number)`. An `Alert` has `line_number`, `key`, `value` and a `reason`, which is `:rejected` or `:repeated`.
-- A scan fails with `LogRewritten` if the log was cut or replaced, with `io.Error` if it can't be read, or with your registry's own failure. Your checkpoint is then as it was. After rotating a log, start from `Checkpoint()`.
+- A scan fails with `LogRewritten` if the log was cut or replaced, before the scan or during it, with `io.Error` if it can't be read, or with your registry's own failure. Your checkpoint is then as it was. After rotating a log, start from `Checkpoint()`.
 - For a long backlog, pass `batch_size: 100_000`, and scan again while `report.stopped_early`. Otherwise all the findings are in memory at once.
 - A checkpoint holds each distinct value of each watched key, so it grows with those.
 
@@ -54,13 +54,40 @@ It scanned 50 million records (1.4 GB, one in a hundred watched) in 1.3 s and 35
 
 ## What's proved
 
-These hold of a scan that succeeds, if the log stays as it is during that scan and the registry answers from the data that it has, without reading a file or the clock. rules.stet has the exact terms.
+The proofs are for a registry that answers from the data that it has, without reading a file or the clock. The claims are on `scan` and in proved.stet, and rules.stet has their terms.
+
+If the log stays as it is during a scan, and the scan succeeds:
 
 - The offset never moves back, and moves forward only to the end of a complete record. No complete record is left behind, unless the report says that its batch was full.
 - The findings are exactly those due for the records that were passed, each once and in order: a rejection where the registry rejects a watched key's value, a repeat where that key held the value earlier while it was watched, and a notice of each unreadable line.
 - With the same watchlist and registry, any run of resumed scans of a growing log reports what one scan of those records would.
 - No alert is about a key that isn't watched.
+- The registry is asked as many times as there are records of watched keys. The proof counts the calls of one helper, `ask`. That nothing goes round it, and what each question is, are only tested.
+
+About failing:
+
+- If the log stays as it is during a scan, it's refused as rewritten only if it's shorter than the offset, or its last 4096 bytes before the offset have another checksum. Such a log is never accepted. So one that has only been added to is never refused, and one that's cut, or has one of those bytes changed, always is.
+- A scan fails with an `io.Error` of its own only if a call on the file failed, or it isn't a regular file.
+- A scan doesn't succeed once the registry has failed.
+- A scan doesn't panic, unless the registry does or memory runs out, and its loop of reads always ends.
+
+And also:
+
+- A scan stops at the size that the log had when it began, even if the log grows meanwhile.
+- A checkpoint that's saved as JSON loads as the same one, whatever keys and values it holds.
+- A watchlist refuses only a key that's empty, has an `=` or a line feed in it, has space at either end, or starts with a byte-order mark. Any other key is recognized in its `key=value` record.
 
 The compiler checks that the registry changes nothing, though it may print or log.
 
-Only tested: a registry that reads a file, that a checkpoint survives being saved as JSON, that a scan of a sound log succeeds, scanning while a writer appends, retrying after a failure, the wording of findings, and the demo. Each scan checks at run time that the log hasn't been cut or replaced, by the last 4 KB before the offset, so it doesn't notice an edit further back.
+## What's checked at run time
+
+A scan compares the log with the last 4 KB that were examined: at its start, after each read and at its end. So it doesn't notice an edit further back, or a new log that has the same 4 KB in that place. Between scans it only keeps their CRC-32, which catches accidents but not forgery.
+
+## What's only tested
+
+- Refusing a log that's cut or replaced during a scan, and the findings of a scan while a writer appends.
+- A registry that reads a file or waits.
+- Retrying after a failure.
+- That a scan stops when its batch is full.
+- Refusing a damaged checkpoint, and loading one that an earlier version saved.
+- The wording of findings, and the demo.
