@@ -69,7 +69,7 @@ About failing:
 - If the log stays as it is during a scan, it's refused as rewritten only if it's shorter than the offset, or its last 4096 bytes before the offset have another checksum. Such a log is never accepted. So one that has only been added to is never refused, and one that's cut, or has one of those bytes changed, always is.
 - A scan fails with an `io.Error` of its own only if a call on the file failed, or it isn't a regular file.
 - A scan doesn't succeed once the registry has failed.
-- A scan doesn't panic, unless the registry does or memory runs out, and its loop of reads always ends.
+- A scan doesn't panic, unless the registry does or memory runs out. Nor can it spin: after each read it stops, moves on, or asks for more of what's left.
 
 And also:
 

@@ -152,8 +152,6 @@ pub fn scan<E>(
   // A read that has no complete line is tried again at twice the size.
   var wanted = chunk_size, stopped_early = false
   while progress.offset < size {
-    // Each pass moves on, or asks for more of what's left.
-    decreases (size - progress.offset, max(0, size - progress.offset + 1 - wanted))
     invariant not stopped_early and wanted >= 1 and progress.offset >= origin.offset
     invariant progress.line_count <= progress.offset
     invariant every contents: List<u8> {
@@ -214,7 +212,12 @@ pub fn scan<E>(
     }
 
     if bytes.size < wanted { break }
+    spec last_wanted = wanted
     wanted = if progress.offset == start { wanted * 2 } else { chunk_size }
+
+    // The loop can't spin, since each pass moves on or asks for more of what's left. A `decreases`
+    // would only be enforced under `claim terminates`, which needs a limit on the disk's waits.
+    prove progress.offset > start or (last_wanted < wanted and last_wanted <= size - start)
   }
 
   confirm_tail(log, progress.offset, tail)
