@@ -64,8 +64,6 @@ pub proof fn changed_byte_is_noticed(checkpoint: Checkpoint, contents: [u8], at:
 
   tail = tail_of(contents, checkpoint.offset())
   in_tail = at - (checkpoint.offset() - tail.size)
-  prove tail_of(contents.with_item_at(at, byte), checkpoint.offset())
-    == tail.with_item_at(in_tail, byte)
 
   // Changing one byte always changes a CRC.
   crc.crc32_shows_change(0, tail, in_tail, byte)
