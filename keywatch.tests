@@ -38,6 +38,25 @@ test "a record is read whole wherever a chunk ends, and however long it is" {
   expect report.checkpoint.offset() == complete.size
 }
 
+// A power cut can leave zero bytes at the end of a log, and the next record is written after them.
+test "a record that follows zero bytes isn't passed over in silence" {
+  crashed = "a=1\n" + "\u{0}".repeat(each(1, 4096, 2 * chunk_size))
+  checkpoint = scan_of(crashed).checkpoint
+  expect scan_of(crashed + "a=bad\nb=bad\n", checkpoint).shown()
+    == ["line 2: not a readable key=value record", `line 3: b = "bad" was rejected`]
+}
+
+test "a log in UTF-16 doesn't pass for one with nothing to report" {
+  units = "a=bad\r\nb=bad\r\n".to_utf16()
+  log = if each(true, false) {
+    concat([[0xff, 0xfe], units.flat_map(unit => copy unit.le_bytes()[..])])
+  } else {
+    units.flat_map(unit => copy unit.be_bytes()[..])
+  }
+
+  expect scan_of(log).findings == [:unreadable(1), :unreadable(2)]
+}
+
 test "a log that has been cut is refused" {
   checkpoint = scan_of("a=1\nb=1\n").checkpoint
   expect scan_of(each("", "a=1\n", "a=1\nb=1"), checkpoint) fails LogRewritten { name: "log" }
