@@ -80,6 +80,12 @@ pub proof fn watched_key_is_found(key: Text, value: Text, watched: Watchlist) {
   claim meaning(key.bytes + ['='] + value.bytes, watched) == :change(key, value.trim())
 }
 
+// Zero bytes that a crash left in the log never make the line after them vanish without a word.
+pub proof fn zeros_hide_no_line(zeros: [u8], line: [u8], watched: Watchlist) {
+  require zeros.size > 0, every byte in zeros { byte == 0 }
+  claim meaning(zeros + line, watched) is not :ignored
+}
+
 // Whether someone who is paged, and opens the log at that line, will find what they were told.
 spec fn is_borne_out(
   event: Event,

@@ -10,12 +10,19 @@ with Fs, Disk, FileInfo, FileControl = FakeDisk.new(), Registry = FakeRegistry {
 
 type Key = mode | level | unwatched
 type Value = on | off | bad | green
-type Entry = record(Key, Value) | windows_record(Key, Value) | blank | garbage
+
+type Entry =
+  | record(Key, Value)
+  | windows_record(Key, Value)
+  | record_after_crash(Key, Value)
+  | blank
+  | garbage
 
 fn Entry.line(self) -> Text {
   match self {
     :record(key, value) => "{key.name}={value.name}\n"
     :windows_record(key, value) => "{key.name} = {value.name}\r\n"
+    :record_after_crash(key, value) => "\u{0}\u{0}{key.name}={value.name}\n"
     :blank => "\n"
     :garbage => "mode\n"
   }
@@ -24,14 +31,14 @@ fn Entry.line(self) -> Text {
 fn Entry.change(self) -> (Key, Value)? {
   match self {
     :record(key, value) | :windows_record(key, value) => (key, value)
-    :blank | :garbage => none
+    :record_after_crash(_, _) | :blank | :garbage => none
   }
 }
 
 fn expected_findings(entries: [Entry]) -> List<Finding> {
   var found = List<Finding>()
   for index, entry in entries {
-    if entry is :garbage { found.push(:unreadable(index + 1)) }
+    if entry is :garbage | :record_after_crash(_, _) { found.push(:unreadable(index + 1)) }
     (key, value) = entry.change() else continue
     if key is :unwatched { continue }
 
