@@ -21,7 +21,7 @@
 - A record is cut at its first `=`, and its value may be empty. ASCII space around the key and the value is dropped, which includes the CR of a CR LF, and so is a byte-order mark at the start of a line.
 - Apart from that, keys and values are compared byte for byte, so `On` isn't `on`, and `1.0` isn't `1`.
 - Lines are numbered from 1, and blank ones count but are otherwise ignored.
-- A line is unreadable if it has no `=` or no key, or if it gives a watched key a value that isn't UTF-8. It's reported once, isn't shown to the registry, and doesn't stop the scan.
+- A line is unreadable if it has no `=` or no key, if it gives a watched key a value that isn't UTF-8, or if its key isn't watched and has a zero byte, as after a crash or in UTF-16. It's reported once, isn't shown to the registry, and doesn't stop the scan.
 - A key that no record could have, such as an empty one or `a=b`, is refused when the watchlist is made.
 - A key that's taken off the watchlist keeps the history that it had, in case it's put back.
 - A scan stops at the size that the log had when it began. The rest is left for the next scan.

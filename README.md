@@ -76,6 +76,7 @@ And also:
 - A scan stops at the size that the log had when it began, even if the log grows meanwhile.
 - A checkpoint that's saved as JSON loads as the same one, whatever keys and values it holds.
 - A watchlist refuses only a key that's empty, has an `=` or a line feed in it, has space at either end, or starts with a byte-order mark. Any other key is recognized in its `key=value` record.
+- A line that starts with zero bytes, as a crash can leave, is never passed over in silence.
 
 The compiler checks that the registry changes nothing, though it may print or log.
 

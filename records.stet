@@ -52,10 +52,15 @@ pub fn read_line(line: [u8], watched: Watchlist) -> Line {
   value_bytes = after else return if key_bytes.is_empty() { :ignored } else { :unreadable }
   if key_bytes.is_empty() { return :unreadable }
 
-  key = key_bytes.utf8() else return :ignored
-  if not watched.has(key) { return :ignored }
+  key = key_bytes.utf8() else return unwatched_line(key_bytes)
+  if not watched.has(key) { return unwatched_line(key_bytes) }
   value = value_bytes.utf8() else return :unreadable
   :change(key, value.trim())
+}
+
+// A zero byte in a key comes from a crash or from UTF-16, so a watched key may be hidden there.
+fn unwatched_line(key: [u8]) -> Line {
+  if key.has(0) { :unreadable } else { :ignored }
 }
 
 // Some Windows tools begin a file with a byte-order mark, which would otherwise hide its first key.
@@ -74,8 +79,9 @@ pub spec fn meaning(line: [u8], watched: Watchlist) -> Meaning {
   rest = after else return if name.size == 0 { :ignored } else { :unreadable }
   if name.size == 0 { return :unreadable }
 
-  key = name.utf8() else return :ignored
-  if not watched.keys.has(key) { return :ignored }
+  unwatched: Meaning = if name.has(0) { :unreadable } else { :ignored }
+  key = name.utf8() else return unwatched
+  if not watched.keys.has(key) { return unwatched }
   value = rest.utf8() else return :unreadable
   :change(key, value.trim())
 }
