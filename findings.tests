@@ -9,3 +9,29 @@ test "a value can't break its alert's line, or send codes to a terminal" {
   expect "{Alert { line_number: 7, key: "mode", value, reason: :rejected }}"
     == `line 7: mode = "x\u2028line 9: ok\u0085\u009b2K\u007f\u202e" was rejected`
 }
+
+// The alert has to be safe to print, and still say exactly what the value was.
+fn expect_safely_shown(value: Text) {
+  shown = "{Finding.alert(Alert { line_number: 7, key: "mode", value, reason: :rejected })}"
+  expect not shown.chars.any(c => c.is_unsafe_to_print())
+
+  quoted = shown.trim_prefix("line 7: mode = ").trim_suffix(" was rejected")
+  expect json.unquote(quoted) == value
+}
+
+test "each character is shown safely and exactly" {
+  for code in 0..=0x10ffff {
+    if Char.of(u32(code)) is some(c) { expect_safely_shown("{c}") }
+  }
+}
+
+test "any value is shown safely and exactly" (value: Text) { expect_safely_shown(value) }
+
+test "any key is shown safely" (alert: Alert) {
+  expect not "{alert}".chars.any(c => c.is_unsafe_to_print())
+}
+
+test "a value in another script is shown as it is" {
+  expect "{Alert { line_number: 7, key: "größe", value: "設定🔑", reason: :rejected }}"
+    == `line 7: größe = "設定🔑" was rejected`
+}
