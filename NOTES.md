@@ -22,6 +22,7 @@
 - Apart from that, keys and values are compared byte for byte, so `On` isn't `on`, and `1.0` isn't `1`.
 - Lines are numbered from 1, and blank ones count but are otherwise ignored.
 - A line is unreadable if it has no `=` or no key, if it gives a watched key a value that isn't UTF-8, or if its key isn't watched and has a zero byte, as after a crash or in UTF-16. It's reported once, isn't shown to the registry, and doesn't stop the scan.
+- An alert is shown on one line, with its value as a JSON string. Control characters, line separators and marks that change the text's direction are escaped.
 - A key that no record could have, such as an empty one or `a=b`, is refused when the watchlist is made.
 - A key that's taken off the watchlist keeps the history that it had, in case it's put back.
 - A scan stops at the size that the log had when it began. The rest is left for the next scan.

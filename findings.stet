@@ -14,7 +14,7 @@ pub type Finding = alert(Alert) | unreadable(line_number: Size)
 // Values are quoted, so that one with control characters can't pass for another message.
 pub Alert is Shown {
   fn text(self) -> Text {
-    "line {@line_number}: {@key} = {json.quote(@value)} was {@reason.name}"
+    escape_unsafe("line {@line_number}: {@key} = {json.quote(@value)} was {@reason.name}")
   }
 }
 
@@ -25,4 +25,19 @@ pub Finding is Shown {
       :unreadable(line_number) => "line {line_number}: not a readable key=value record"
     }
   }
+}
+
+// JSON lets through some characters that end a line or steer a terminal. They're written as its
+// escapes, so that a quoted value can still be read back exactly.
+fn escape_unsafe(text: Str) -> Text {
+  var escaped = ""
+  for c in text.chars {
+    if c.is_unsafe_to_print() {
+      for unit in "{c}".to_utf16() { escaped.add("\\u{Int(unit).hex(4)}") }
+    } else {
+      escaped.push_char(c)
+    }
+  }
+
+  escaped
 }
