@@ -162,6 +162,12 @@ test "batches add up to what one scan finds" {
   expect found == whole.findings and from == whole.checkpoint
 }
 
+test "a long line doesn't swell the batch that it's in" {
+  Fs.write_file("log", "other={"x".repeat(4 * chunk_size)}\n" + "oops\n".repeat(chunk_size))
+  report = scan(io.open("log"), Checkpoint(), watched, accepts, batch_size: 1)
+  expect report.stopped_early and 1 <= report.findings.size <= chunk_size / 5
+}
+
 test "a registry may read a file of its own" {
   Fs.write_file("allowed", "1\n2\n")
   Fs.write_file("log", "a=1\na=3\n")
