@@ -137,6 +137,10 @@ pub fn scan<E>(
     batch_size is some(enough) and result.findings.size >= enough
   }
 
+  // Whatever the log holds, a batch is never overfilled by more than 64 KB of it can cause. That's
+  // at most two findings for each line.
+  claim if succeeds and batch_size is some(enough) { result.findings.size < enough + 2 * 65_536 }
+
   // A pipe has no size, so it would pass for a log to which nothing is ever added.
   if log.stat().kind is not :file { fail log.error(:not_file) }
 
