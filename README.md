@@ -74,6 +74,7 @@ About failing:
 And also:
 
 - A scan stops at the size that the log had when it began, even if the log grows meanwhile.
+- A batch has fewer than `batch_size` + 131,072 findings, whatever the log holds.
 - A checkpoint that's saved as JSON loads as the same one, whatever keys and values it holds.
 - A watchlist refuses only a key that's empty, has an `=` or a line feed in it, has space at either end, or starts with a byte-order mark. Any other key is recognized in its `key=value` record.
 - A line that starts with zero bytes, as a crash can leave, is never passed over in silence.
@@ -89,6 +90,6 @@ A scan compares the log with the last 4 KB that were examined: at its start, aft
 - Refusing a log that's cut or replaced during a scan, and the findings of a scan while a writer appends.
 - A registry that reads a file or waits.
 - Retrying after a failure.
-- That a scan stops when its batch is full.
+- That a scan stops at the first read that fills its batch.
 - Refusing a damaged checkpoint, and loading one that an earlier version saved.
 - The wording of findings, and the demo.

@@ -158,6 +158,7 @@ pub fn scan<E>(
   while progress.offset < size {
     invariant not stopped_early and wanted >= 1 and progress.offset >= origin.offset
     invariant progress.line_count <= progress.offset
+    invariant if batch_size is some(enough) { found.size < enough + 2 * chunk_size }
     invariant every contents: List<u8> {
       if io.holds(log.name, contents) {
         is_scan(contents, origin, progress, events_of(found), watched, accepts)
@@ -179,7 +180,10 @@ pub fn scan<E>(
     if stopped_early { break }
 
     start = progress.offset
-    bytes = read_up_to(log, start, min(wanted, size - start))
+    var bytes = read_up_to(log, start, min(wanted, size - start))
+
+    // A read that grew for one long line is cut after it, since the rest could flood the batch.
+    if wanted > chunk_size and bytes.find('\n') is some(end) { bytes.truncate(end + 1) }
     prove every contents: List<u8> {
       if io.holds(log.name, contents) { appears_at(contents, bytes, start) }
     }
@@ -191,6 +195,7 @@ pub fn scan<E>(
     spec reported = events_of(found)
     fresh = progress.examine(bytes, watched, accepts)
     spec added = events_of(fresh)
+    prove fresh.size <= 2 * chunk_size by { lemmas.few_lines(bytes, chunk_size) }
     found.append(fresh)
     tail = tail_after(tail, bytes[..progress.offset - start])
     prove events_of(found) == reported + added
@@ -215,7 +220,7 @@ pub fn scan<E>(
       }
     }
 
-    if bytes.size < wanted { break }
+    if progress.offset == start and bytes.size < wanted { break }
     spec last_wanted = wanted
     wanted = if progress.offset == start { wanted * 2 } else { chunk_size }
 

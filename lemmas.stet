@@ -20,6 +20,12 @@ pub proof fn lines_join(first: [u8], second: [u8]) {
   claim complete_lines(first + second) == complete_lines(first) + complete_lines(second)
 }
 
+// A read has few lines if it's short, or if only its last byte can be a line feed.
+pub proof fn few_lines(bytes: [u8], limit: Int) {
+  require limit >= 1, bytes.size <= limit or not bytes[..bytes.size - 1].has('\n')
+  claim complete_lines(bytes).size <= limit
+}
+
 proof fn held_joins(
   start: Progress,
   middle: Progress,

@@ -45,6 +45,7 @@ pub fn Progress.examine<E>(
   claim if succeeds { has_absorbed(old self, lines, watched, self) }
   claim if succeeds { events_of(result) == due(old self, lines, watched, accepts) }
   claim if succeeds { ask.calls.size == record_count(lines, watched) }
+  claim if succeeds { result.size <= 2 * lines.size }
   claim fails == (ask failed _)
 
   var found = List<Finding>()
@@ -57,6 +58,7 @@ pub fn Progress.examine<E>(
     invariant has_absorbed(old self, lines[..done], watched, self)
     invariant events_of(found) == due(old self, lines[..done], watched, accepts)
     invariant ask.calls.size == record_count(lines[..done], watched) and ask never failed _
+    invariant found.size <= 2 * done
 
     @line_count += 1
     line_number = @line_count
