@@ -26,7 +26,7 @@
 - A key that no record could have, such as an empty one or `a=b`, is refused when the watchlist is made.
 - A key that's taken off the watchlist keeps the history that it had, in case it's put back.
 - A scan stops at the size that the log had when it began. The rest is left for the next scan.
-- A log that's cut or overwritten during a scan fails that scan. If another file is renamed over it, the scan finishes the old one, and the next scan refuses the new one.
+- A log that's cut or overwritten during a scan fails that scan, if that changes the last 4 KB that it had read. A cut further on just ends the scan there. If another file is renamed over it, the scan finishes the old one, and the next scan refuses the new one.
 - A batch ends after a whole read of the log, which is 64 KB or one longer line, so it may have more findings than `batch_size`.
 - Only a regular file can be scanned. A pipe or a device is refused.
 - A saved checkpoint that's damaged is refused, and never taken for a new one. Damage that leaves it valid, such as a value deleted from its history, isn't noticed.

@@ -34,7 +34,8 @@ fn main() {
 
 - The log has one `key=value` record on each line. A record is complete once its line feed is written.
 - A finding is an `:alert(alert)` or an `:unreadable(line_number)`. An `Alert` has `line_number`, `key`, `value` and a `reason`, which is `:rejected` or `:repeated`.
-- A scan fails with `LogRewritten` if the log was cut or replaced, before the scan or during it, with `io.Error` if it can't be read, or with your registry's own failure. Your checkpoint is then as it was. After rotating a log, start from `Checkpoint()`.
+- A scan fails with `LogRewritten` if what it had examined was cut or replaced, before the scan or during it, with `io.Error` if it can't be read, or with your registry's own failure. Your checkpoint is then as it was.
+- After rotating a log, scan the old file once more with its checkpoint, or its last records are never examined. Then start the new one from `Checkpoint()`, which has no history.
 - For a long backlog, pass `batch_size: 100_000`, and scan again while `report.stopped_early`. Otherwise all the findings are in memory at once.
 - A checkpoint holds each distinct value of each watched key, so it grows with those.
 
@@ -83,7 +84,7 @@ The compiler checks that the registry changes nothing, though it may print or lo
 
 ## What's checked at run time
 
-A scan compares the log with the last 4 KB that were examined: at its start, after each read and at its end. So it doesn't notice an edit further back, or a new log that has the same 4 KB in that place. Between scans it only keeps their CRC-32, which catches accidents but not forgery.
+A scan compares the log with the last 4 KB that were examined: at its start, after each read and at its end. So it doesn't notice an edit further back, a new log that has the same 4 KB in that place, or a cut in the part that it hasn't read yet. Between scans it only keeps their CRC-32, which catches accidents but not forgery.
 
 ## What's only tested
 
