@@ -5,6 +5,10 @@
 - **Is it a repeat to set a key to the value that it has now?** Here it is, since the key "already took" that value. A writer that restates unchanged settings will cause alerts.
 - **What if a value is both rejected and repeated?** Here it raises two alerts, the rejection first, so that a team that routes by reason misses neither. A rejected value counts as one that the key held.
 - **Does a key's history reach back to before it was watched?** Here it doesn't. Keeping every key's values would copy the whole log, secrets included, into the checkpoint. To get a newly watched key's full history, scan from a new checkpoint.
+- **Should history outlast a rotation?** Here it doesn't, so a stale configuration that's restored after a rotation raises no repeat alert. The alternative is a call that gives a checkpoint for a new log, and keeps the old one's history.
+- **What if a writer dies partway through a record, and the next one appends to it?** Here `color=re` and `tls=1.0` make one record of `color`, and the change to `tls` is missed without a word. Writers have to end or take back such a record. The alternative is a format with a length or a checksum in each record.
+- **Should a log in another format be refused?** Here `10:00 tls=1.0` and `export tls=1.0` are records of keys that aren't watched, and a log whose lines end in CR alone is one half-written record, so all three pass as clean. The alternative is a rule for what a key may contain, and a limit on a line's length.
+- **Is the last 4 KB enough to recognize a log?** Here it's taken to be. But records have no timestamps, so a replacement can match there, as when both logs end in a long run of `beat=1`, and then its earlier records are skipped without a word. The alternative is to check all that was scanned, which reads the whole log on every scan.
 
 ## Rules that must always hold
 1. Each complete record is examined exactly once, however often I stop and resume.

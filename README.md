@@ -32,12 +32,13 @@ fn main() {
 }
 ```
 
-- The log has one `key=value` record on each line. A record is complete once its line feed is written.
+- The log is UTF-8, with one `key=value` record on each line. A record is complete once its line feed is written.
 - A finding is an `:alert(alert)` or an `:unreadable(line_number)`. An `Alert` has `line_number`, `key`, `value` and a `reason`, which is `:rejected` or `:repeated`.
 - A scan fails with `LogRewritten` if what it had examined was cut or replaced, before the scan or during it, with `io.Error` if it can't be read, or with your registry's own failure. Your checkpoint is then as it was.
 - After rotating a log, scan the old file once more with its checkpoint, or its last records are never examined. Then start the new one from `Checkpoint()`, which has no history.
 - For a long backlog, pass `batch_size: 100_000`, and scan again while `report.stopped_early`. Otherwise all the findings are in memory at once.
-- A checkpoint holds each distinct value of each watched key, so it grows with those.
+- A checkpoint holds each distinct value of each watched key, so it grows with those, and so does the time to save it after each batch.
+- A line is held in memory whole, even if its key isn't watched, and so is a run of zero bytes.
 
 ## The demo
 
@@ -50,6 +51,8 @@ demo/main.stet is a whole program for a timer, with batches. It watches `tls`, `
     $ printf '3\n' >> tmp/log
     $ tmp/demo tmp/log tmp/checkpoint
     line 3: tls = "1.3" was repeated
+
+It counts an alert as delivered once it's printed, so a pager that fails at the other end of a pipe loses it. Where that matters, call your pager before you save the checkpoint.
 
 It scanned 50 million records (1.4 GB, one in a hundred watched) in 1.3 s and 35 MB.
 
@@ -93,4 +96,4 @@ A scan compares the log with the last 4 KB that were examined: at its start, aft
 - Retrying after a failure.
 - That a scan stops at the first read that fills its batch.
 - Refusing a damaged checkpoint, and loading one that an earlier version saved.
-- The wording of findings, and the demo.
+- The wording of findings, that they're safe to print, and the demo.
