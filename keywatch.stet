@@ -137,8 +137,8 @@ pub fn scan<E>(
     batch_size is some(enough) and result.findings.size >= enough
   }
 
-  // Whatever the log holds, a batch is never overfilled by more than 64 KB of it can cause. That's
-  // at most two findings for each line.
+  // Only a batch's last read can overfill it. A read has at most 65,536 lines, whatever the log
+  // holds, and a line has at most two findings.
   claim if succeeds and batch_size is some(enough) { result.findings.size < enough + 2 * 65_536 }
 
   // A pipe has no size, so it would pass for a log to which nothing is ever added.
