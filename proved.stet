@@ -80,10 +80,22 @@ pub proof fn watched_key_is_found(key: Text, value: Text, watched: Watchlist) {
   claim meaning(key.bytes + ['='] + value.bytes, watched) == :change(key, value.trim())
 }
 
-// Zero bytes that a crash left in the log never make the line after them vanish without a word.
-pub proof fn zeros_hide_no_line(zeros: [u8], line: [u8], watched: Watchlist) {
-  require zeros.size > 0, every byte in zeros { byte == 0 }
-  claim meaning(zeros + line, watched) is not :ignored
+// Wherever a crash left a zero byte, its line is reported, and isn't taken for a record.
+pub proof fn zeros_hide_no_line(
+  start: Progress,
+  lines: [List<u8>],
+  at: Int,
+  watched: Watchlist,
+  accepts: fn(Str, Str) -> Bool,
+) {
+  spec notice = Event.unreadable(start.line_count + at + 1)
+
+  require 0 <= at < lines.size, lines[at].has(0)
+
+  claim meaning(lines[at], watched) is :unreadable
+  claim due(start, lines, watched, accepts).has(notice)
+
+  stays_due(start, lines, at, notice, watched, accepts)
 }
 
 // Whether someone who is paged, and opens the log at that line, will find what they were told.
