@@ -20,14 +20,15 @@
 7. A log that was cut or replaced, even during a scan, isn't taken for the one that was scanned, as far as the last 4 KB before my offset can tell.
 8. A scan of a log that has only been added to succeeds, unless the disk or my registry fails.
 9. A checkpoint that I save and load is the same one.
+10. A complete line with a zero byte is never passed over in silence, nor taken for a record.
 
 ## Other rules
 - A record is cut at its first `=`, and its value may be empty. ASCII space around the key and the value is dropped, which includes the CR of a CR LF, and so is a byte-order mark at the start of a line.
 - Apart from that, keys and values are compared byte for byte, so `On` isn't `on`, and `1.0` isn't `1`.
 - Lines are numbered from 1, and blank ones count but are otherwise ignored.
-- A line is unreadable if it has no `=` or no key, if it gives a watched key a value that isn't UTF-8, or if its key isn't watched and has a zero byte, as after a crash or in UTF-16. It's reported once, isn't shown to the registry, and doesn't stop the scan.
+- A line is unreadable if it has no `=` or no key, if it gives a watched key a value that isn't UTF-8, or if it has a zero byte anywhere, as after a crash or in UTF-16. It's reported once, isn't shown to the registry, and doesn't stop the scan.
 - An alert is shown on one line, with its value as a JSON string. Control characters, line separators and marks that change the text's direction are escaped.
-- A key that no record could have, such as an empty one or `a=b`, is refused when the watchlist is made.
+- A key that no record could have, such as an empty one, `a=b` or one with a zero byte, is refused when the watchlist is made.
 - A key that's taken off the watchlist keeps the history that it had, in case it's put back.
 - A scan stops at the size that the log had when it began. The rest is left for the next scan.
 - A log that's cut or overwritten during a scan fails that scan, if that changes the last 4 KB that it had read. A cut further on just ends the scan there. If another file is renamed over it, the scan finishes the old one, and the next scan refuses the new one.

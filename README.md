@@ -80,8 +80,8 @@ And also:
 - A scan stops at the size that the log had when it began, even if the log grows meanwhile.
 - A batch has fewer than `batch_size` + 131,072 findings, whatever the log holds.
 - A checkpoint that's saved as JSON loads as the same one, whatever keys and values it holds.
-- A watchlist refuses only a key that's empty, has an `=` or a line feed in it, has space at either end, or starts with a byte-order mark. Any other key is recognized in its `key=value` record.
-- A line that starts with zero bytes, as a crash can leave, is never passed over in silence.
+- A watchlist refuses only a key that's empty, has an `=`, a line feed or a zero byte in it, has space at either end, or starts with a byte-order mark. Any other key is recognized in its `key=value` record, if the value has no zero byte.
+- A complete line with a zero byte anywhere in it, as a crash can leave, is reported as unreadable, and never taken for a record.
 
 The compiler checks that the registry changes nothing, though it may print or log.
 

@@ -76,7 +76,7 @@ pub proof fn saving_loses_nothing(checkpoint: Checkpoint) {
 
 // A key on a watchlist is recognized in its record, so watching it never silently watches nothing.
 pub proof fn watched_key_is_found(key: Text, value: Text, watched: Watchlist) {
-  require is_watchable(key), watched.includes(key)
+  require is_watchable(key), watched.includes(key), not value.has(0)
   claim meaning(key.bytes + ['='] + value.bytes, watched) == :change(key, value.trim())
 }
 

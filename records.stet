@@ -12,8 +12,8 @@ pub InvalidKey is Shown {
   fn text(self) -> Text { "no record can have the key \"{@key}\"" }
 }
 
-// Fails if a key is empty, has an `=` or a line feed in it, or has space or a byte-order mark that
-// a record would lose.
+// Fails if a key is empty, has an `=`, a line feed or a zero byte in it, or has space or a
+// byte-order mark that a record would lose.
 pub fn Watchlist.new(keys: [Text]) -> Watchlist fails InvalidKey {
   claim succeeds == every key in keys { is_watchable(key) }
   claim if succeeds {
@@ -32,14 +32,14 @@ fn is_possible_key(key: Str) -> Bool {
   not key.is_empty()
     and not key.has('=')
     and not key.has('\n')
+    and not key.has(0)
     and without_padding(key) == key.bytes
 }
 
 // What one line of the log means to someone who watches certain keys.
 pub type Line = change(key: Str, value: Str) | ignored | unreadable
 
-// Reads a line, without its line feed. The record of a key that isn't watched is ignored whatever
-// its value is, even if that isn't text.
+// Reads a line, without its line feed. The value of a key that isn't watched needn't be text.
 pub fn read_line(line: [u8], watched: Watchlist) -> Line {
   claim match result {
     :change(key, value) => meaning(line, watched) == :change(key, value)
@@ -47,20 +47,18 @@ pub fn read_line(line: [u8], watched: Watchlist) -> Line {
     :unreadable => meaning(line, watched) is :unreadable
   }
 
+  // A zero byte comes from a crash or from UTF-16, so a watched key may be hidden in the line.
+  if line.has(0) { return :unreadable }
+
   (before, after) = line.cut('=')
   key_bytes = without_padding(before)
   value_bytes = after else return if key_bytes.is_empty() { :ignored } else { :unreadable }
   if key_bytes.is_empty() { return :unreadable }
 
-  key = key_bytes.utf8() else return unwatched_line(key_bytes)
-  if not watched.has(key) { return unwatched_line(key_bytes) }
+  key = key_bytes.utf8() else return :ignored
+  if not watched.has(key) { return :ignored }
   value = value_bytes.utf8() else return :unreadable
   :change(key, value.trim())
-}
-
-// A zero byte in a key comes from a crash or from UTF-16, so a watched key may be hidden there.
-fn unwatched_line(key: [u8]) -> Line {
-  if key.has(0) { :unreadable } else { :ignored }
 }
 
 // Some Windows tools begin a file with a byte-order mark, which would otherwise hide its first key.
@@ -74,14 +72,15 @@ pub spec fn meaning(line: [u8], watched: Watchlist) -> Meaning {
 
   claim if result is :change(key, _) { watched.includes(key) }
 
+  if line.has(0) { return :unreadable }
+
   (before, after) = line.cut('=')
   name = (before.strip_prefix(byte_order_mark) else before).trim()
   rest = after else return if name.size == 0 { :ignored } else { :unreadable }
   if name.size == 0 { return :unreadable }
 
-  unwatched: Meaning = if name.has(0) { :unreadable } else { :ignored }
-  key = name.utf8() else return unwatched
-  if not watched.keys.has(key) { return unwatched }
+  key = name.utf8() else return :ignored
+  if not watched.keys.has(key) { return :ignored }
   value = rest.utf8() else return :unreadable
   :change(key, value.trim())
 }
@@ -92,6 +91,7 @@ pub spec fn is_watchable(key: [u8]) -> Bool {
   key.size > 0
     and not key.has('=')
     and not key.has('\n')
+    and not key.has(0)
     and not key[0].is_space()
     and not key[key.size - 1].is_space()
     and not key.starts_with("\u{feff}")

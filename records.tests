@@ -25,13 +25,13 @@ test "a line with no key, or a watched value that isn't text, is unreadable" {
   expect read(concat(["mode=", [0xff]])) == :unreadable
 }
 
-test "a zero byte makes a line unreadable in an unwatched key, but not in its value" {
+test "a zero byte makes a line unreadable, wherever it is" {
   expect read(each("\u{0}mode=1", "\u{0}other=1", "oth\u{0}mode=1", "\u{0}")) == :unreadable
-  expect read("other=\u{0}") == :ignored
+  expect read(each("other=\u{0}", "mode=\u{0}", "mode=a\u{0}b", "mode=a \u{0}\r")) == :unreadable
 }
 
 test "a key that no record could have can't be watched" {
-  key: Text = each("", " ", "a=b", "a\nb", " a", "a\r", "\u{feff}a")
+  key: Text = each("", " ", "a=b", "a\nb", " a", "a\r", "\u{feff}a", "\u{0}")
   expect Watchlist(["mode", key]) fails InvalidKey { .. }
 }
 

@@ -52,16 +52,17 @@ for run in $runs; do wait "$run"; done
 seq 200000 | sed 's/.*/line &: workers = "x&" was rejected/' | sort > wanted
 sort busy-out-* | cmp - wanted
 
-echo "It gets through five million records, and a line of 50 MB."
+echo "It gets through five million records, and two lines of 50 MB."
 {
   seq 1000000 | sed 's/.*/mode=m&\na=&\nb=&\nc=&\nd=&/'
+  printf 'blob='; head -c 50000000 /dev/zero | tr '\0' x; echo
   printf 'blob='; head -c 50000000 /dev/zero; echo
 } > large
 ./demo large large-state > out
-expect "$(cat out)" ''
+expect "$(cat out)" 'line 5000002: not a readable key=value record'
 echo 'mode=m1' >> large
 ./demo large large-state > out
-expect "$(cat out)" 'line 5000002: mode = "m1" was repeated'
+expect "$(cat out)" 'line 5000003: mode = "m1" was repeated'
 
 echo "It scans across the 4 GB mark, and resumes beyond it."
 # The part that has been scanned is a hole, apart from its last 4096 bytes.

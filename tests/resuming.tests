@@ -15,6 +15,7 @@ type Entry =
   | record(Key, Value)
   | windows_record(Key, Value)
   | record_after_crash(Key, Value)
+  | record_after_torn_one(Key, Key, Value)
   | blank
   | garbage
 
@@ -23,6 +24,7 @@ fn Entry.line(self) -> Text {
     :record(key, value) => "{key.name}={value.name}\n"
     :windows_record(key, value) => "{key.name} = {value.name}\r\n"
     :record_after_crash(key, value) => "\u{0}\u{0}{key.name}={value.name}\n"
+    :record_after_torn_one(torn, key, value) => "{torn.name}=o\u{0}{key.name}={value.name}\n"
     :blank => "\n"
     :garbage => "mode\n"
   }
@@ -31,14 +33,14 @@ fn Entry.line(self) -> Text {
 fn Entry.change(self) -> (Key, Value)? {
   match self {
     :record(key, value) | :windows_record(key, value) => (key, value)
-    :record_after_crash(_, _) | :blank | :garbage => none
+    :record_after_crash(_, _) | :record_after_torn_one(_, _, _) | :blank | :garbage => none
   }
 }
 
 fn expected_findings(entries: [Entry]) -> List<Finding> {
   var found = List<Finding>()
   for index, entry in entries {
-    if entry is :garbage | :record_after_crash(_, _) { found.push(:unreadable(index + 1)) }
+    if entry.change() is none and entry is not :blank { found.push(:unreadable(index + 1)) }
     (key, value) = entry.change() else continue
     if key is :unwatched { continue }
 

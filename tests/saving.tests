@@ -52,9 +52,9 @@ const awkward: List<Text> = [
   "a\tb",
   `a\tb`,
   "a\rb",
-  "a\u{0}b",
+  "a\u{1}b",
   "a",
-  "\u{0}",
+  "\u{1}",
   "\u{1b}[31m",
   "\u{7f}",
   "\u{85}",
@@ -80,13 +80,21 @@ test "quotes, control characters and other scripts survive being saved, in a key
 }
 
 test "each ASCII character that a record can hold survives being saved" {
-  values = List.filled_by(128, code => "<{Char(u8(code))}>").filter(value => value != "<\n>")
-  expect_remembered("key", values)
+  values = List.filled_by(128, code => "<{Char(u8(code))}>")
+  expect_remembered("key", values.filter(value => value is not "<\n>" | "<\u{0}>"))
 }
 
 test "any key and values survive being saved" (key: Text, texts: List<Text>) {
-  // A record has no line feed, its key has no equals sign, and neither ends in padding.
-  possible_key = "<{key.replace("\n", "").replace("=", "")}>"
-  values = texts.map(text => copy text.replace("\n", "").trim())
+  // A key has no equals sign, and neither a key nor a value ends in padding.
+  possible_key = "<{fit_for_record(key).replace("=", "")}>"
+  values = texts.map(text => copy fit_for_record(text).trim())
   expect_remembered(possible_key, Set.of(values).keys())
+}
+
+fn fit_for_record(text: Str) -> Text { text.replace("\n", "").replace("\u{0}", "") }
+
+test "zero bytes that an earlier version kept in a checkpoint don't stop it from loading" {
+  history = `"history":{"a\u0000b":["1"],"mode":["li\u0000tls=1.0"]}`
+  saved = `{"progress":{"offset":0,"line_count":0,` + history + `},"tail_checksum":0}`
+  expect json.encode(json.decode_saved<Checkpoint>(saved)).contains(history)
 }
