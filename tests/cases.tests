@@ -54,3 +54,15 @@ test "a line with a zero byte reaches neither the registry nor the history" {
 test "a key with a zero byte can't be watched" {
   expect Watchlist(["a\u{0}b"]) fails InvalidKey { key: "a\u{0}b" }
 }
+
+test "a log with something before its keys doesn't pass as clean" {
+  log = "10:00 tls=1.0\nexport\tmode = live\n10:00 color=red\n"
+    + "oldtls=1.0\ntls version=1.0\nmax workers=99\n"
+  report = scan_of(log)
+  expect report.findings == [:unreadable(1), :unreadable(2), :unreadable(6)]
+  expect Registry.accepts never called
+  expect json.encode(report.checkpoint).contains(`"history":{}`)
+
+  expect scan_of(log, keys: demo_keys + ["max workers"]).findings
+    == [:unreadable(1), :unreadable(2), rejected(6, "max workers", "99")]
+}
