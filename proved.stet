@@ -80,6 +80,20 @@ pub proof fn watched_key_is_found(key: Text, value: Text, watched: Watchlist) {
   claim meaning(key.bytes + ['='] + value.bytes, watched) == :change(key, value.trim())
 }
 
+// A timestamp or a word in front of a watched key never makes its record vanish without a word.
+// The prefix needn't be text.
+pub proof fn prefix_hides_no_record(
+  prefix: [u8],
+  gap: u8,
+  key: Text,
+  value: [u8],
+  watched: Watchlist,
+) {
+  require not prefix.has('='), gap is ' ' | '\t'
+  require is_watchable(key), watched.includes(key), not key.has(' '), not key.has('\t')
+  claim meaning(prefix + [gap] + key.bytes + ['='] + value, watched) is not :ignored
+}
+
 // Wherever a crash left a zero byte, its line is reported, and isn't taken for a record.
 pub proof fn zeros_hide_no_line(
   start: Progress,
