@@ -7,7 +7,7 @@
 - **Does a key's history reach back to before it was watched?** Here it doesn't. Keeping every key's values would copy the whole log, secrets included, into the checkpoint. To get a newly watched key's full history, scan from a new checkpoint.
 - **Should history outlast a rotation?** Here it doesn't, so a stale configuration that's restored after a rotation raises no repeat alert. The alternative is a call that gives a checkpoint for a new log, and keeps the old one's history.
 - **What if a writer dies partway through a record, and the next one appends to it?** Here `color=re` and `tls=1.0` make one record of `color`, and the change to `tls` is missed without a word. Writers have to end or take back such a record. The alternative is a format with a length or a checksum in each record.
-- **Should a log in another format be refused?** Here `10:00 tls=1.0` and `export tls=1.0` are records of keys that aren't watched, and a log whose lines end in CR alone is one half-written record, so all three pass as clean. The alternative is a rule for what a key may contain, and a limit on a line's length.
+- **Should a log whose lines end in CR alone be refused?** Here it's one half-written record, so it passes as clean. The alternative is a limit on a line's length.
 - **Is the last 4 KB enough to recognize a log?** Here it's taken to be. But records have no timestamps, so a replacement can match there, as when both logs end in a long run of `beat=1`, and then its earlier records are skipped without a word. The alternative is to check all that was scanned, which reads the whole log on every scan.
 
 ## Rules that must always hold
@@ -26,7 +26,8 @@
 - A record is cut at its first `=`, and its value may be empty. ASCII space around the key and the value is dropped, which includes the CR of a CR LF, and so is a byte-order mark at the start of a line.
 - Apart from that, keys and values are compared byte for byte, so `On` isn't `on`, and `1.0` isn't `1`.
 - Lines are numbered from 1, and blank ones count but are otherwise ignored.
-- A line is unreadable if it has no `=` or no key, if it gives a watched key a value that isn't UTF-8, or if it has a zero byte anywhere, as after a crash or in UTF-16. It's reported once, isn't shown to the registry, and doesn't stop the scan.
+- A line is unreadable if it has no `=` or no key, if it gives a watched key a value that isn't UTF-8, or if it has a zero byte anywhere, as after a crash or in UTF-16. It's also unreadable if its key isn't watched, but the part of that key after its last space or tab is.
+- An unreadable line is reported once, isn't shown to the registry, changes no history, and doesn't stop the scan.
 - An alert is shown on one line, with its value as a JSON string. Control characters, line separators and marks that change the text's direction are escaped.
 - A key that no record could have, such as an empty one, `a=b` or one with a zero byte, is refused when the watchlist is made.
 - A key that's taken off the watchlist keeps the history that it had, in case it's put back.

@@ -34,6 +34,8 @@ fn main() {
 
 - The log is UTF-8, with one `key=value` record on each line. A record is complete once its line feed is written.
 - A finding is an `:alert(alert)` or an `:unreadable(line_number)`. An `Alert` has `line_number`, `key`, `value` and a `reason`, which is `:rejected` or `:repeated`.
+- A line is unreadable if it isn't a record, or may hide one. That includes any line with a zero byte, and `10:00 tls=1.0` or `export tls=1.0` where `tls` is watched. No rule can tell those from keys with spaces in them, so `max workers=3` is unreadable too where only `workers` is watched. Watch `max workers` as well, and it's a record of that key.
+- Only the part of a key after its last space or tab is tried in that way. So `[10:00]tls=1.0` and `at=10:00 tls=1.0` give no finding, and nor does `10:00 max workers=3` where only `max workers` is watched.
 - A scan fails with `LogRewritten` if what it had examined was cut or replaced, before the scan or during it, with `io.Error` if it can't be read, or with your registry's own failure. Your checkpoint is then as it was.
 - After rotating a log, scan the old file once more with its checkpoint, or its last records are never examined. Then start the new one from `Checkpoint()`, which has no history.
 - For a long backlog, pass `batch_size: 100_000`, and scan again while `report.stopped_early`. Otherwise all the findings are in memory at once.
@@ -82,6 +84,7 @@ And also:
 - A checkpoint that's saved as JSON loads as the same one, whatever keys and values it holds.
 - A watchlist refuses only a key that's empty, has an `=`, a line feed or a zero byte in it, has space at either end, or starts with a byte-order mark. Any other key is recognized in its `key=value` record, if the value has no zero byte.
 - A complete line with a zero byte anywhere in it, as a crash can leave, is reported as unreadable, and never taken for a record.
+- A record of a watched key is never passed over in silence because of a prefix, if the prefix has no `=` and ends in a space or a tab, and the key has neither.
 
 The compiler checks that the registry changes nothing, though it may print or log.
 

@@ -92,6 +92,18 @@ pub proof fn prefix_hides_no_record(
   require not prefix.has('='), gap is ' ' | '\t'
   require is_watchable(key), watched.includes(key), not key.has(' '), not key.has('\t')
   claim meaning(prefix + [gap] + key.bytes + ['='] + value, watched) is not :ignored
+
+  before = prefix + [gap] + key.bytes
+  prove (before + ['='] + value).cut('=') == (before, some(value))
+
+  // Dropping the padding leaves the key alone, or leaves the gap in front of it.
+  rest = prefix.strip_prefix("\u{feff}") else prefix
+  prove (before.strip_prefix("\u{feff}") else before) == rest + [gap] + key.bytes
+  name = (rest + [gap] + key.bytes).trim()
+  at = name.size - key.size - 1
+  prove at >= -1 and name[at + 1..] == key.bytes
+  prove at == -1 or name[at] == gap
+  prove name[at + 1..].utf8() == key
 }
 
 // Wherever a crash left a zero byte, its line is reported, and isn't taken for a record.

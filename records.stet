@@ -55,10 +55,16 @@ pub fn read_line(line: [u8], watched: Watchlist) -> Line {
   value_bytes = after else return if key_bytes.is_empty() { :ignored } else { :unreadable }
   if key_bytes.is_empty() { return :unreadable }
 
-  key = key_bytes.utf8() else return :ignored
-  if not watched.has(key) { return :ignored }
+  key = key_bytes.utf8() else return unwatched_line(key_bytes, watched)
+  if not watched.has(key) { return unwatched_line(key_bytes, watched) }
   value = value_bytes.utf8() else return :unreadable
   :change(key, value.trim())
+}
+
+// `10:00 tls` can't be told from a key with a space in it, so it's reported if `tls` is watched.
+fn unwatched_line(key: [u8], watched: Watchlist) -> Line {
+  gap = key.find_last_where(byte => byte is ' ' | '\t') else return :ignored
+  if key[gap + 1..].utf8() is some(word) and watched.has(word) { :unreadable } else { :ignored }
 }
 
 // Some Windows tools begin a file with a byte-order mark, which would otherwise hide its first key.
@@ -79,10 +85,22 @@ pub spec fn meaning(line: [u8], watched: Watchlist) -> Meaning {
   rest = after else return if name.size == 0 { :ignored } else { :unreadable }
   if name.size == 0 { return :unreadable }
 
-  key = name.utf8() else return :ignored
-  if not watched.keys.has(key) { return :ignored }
+  unwatched: Meaning = if ends_in_watched_key(name, watched) { :unreadable } else { :ignored }
+  key = name.utf8() else return unwatched
+  if not watched.keys.has(key) { return unwatched }
   value = rest.utf8() else return :unreadable
   :change(key, value.trim())
+}
+
+// Whether the part of `name` after its last space or tab is a watched key.
+spec fn ends_in_watched_key(name: [u8], watched: Watchlist) -> Bool {
+  any at in 0..name.size {
+    name[at] is ' ' | '\t'
+      and name[at + 1..].utf8() is some(word)
+      and not word.has(' ')
+      and not word.has('\t')
+      and watched.includes(word)
+  }
 }
 
 pub spec fn Watchlist.includes(self, key: Str) -> Bool { @keys.has(key) }

@@ -30,6 +30,24 @@ test "a zero byte makes a line unreadable, wherever it is" {
   expect read(each("other=\u{0}", "mode=\u{0}", "mode=a\u{0}b", "mode=a \u{0}\r")) == :unreadable
 }
 
+test "a line is unreadable if only the last word of its key is watched" {
+  prefix = each("10:00 ", "export\t", "# ", "Jan 7\thost:  ", "\u{feff} 10:00 ", "mode ")
+  expect read(prefix + each("mode=1", "mode = 1\r", "größe=")) == :unreadable
+  expect read(concat([[0xff], " mode=1"])) == :unreadable
+}
+
+test "a watched key elsewhere in an unwatched one, or in its value, is ignored" {
+  expect read(each("mode x=1", "x mode x=1", "x oldmode=1", "[10:00]mode=1", "x\rmode=1"))
+    == :ignored
+  expect read("at=10:00 mode=1") == :ignored
+}
+
+test "a watched key with a space is found whole, but not after a prefix" {
+  spaced = Watchlist(["max workers"])
+  expect read_line("max workers=3", spaced) == :change("max workers", "3")
+  expect read_line(each("workers=3", "10:00 max workers=3"), spaced) == :ignored
+}
+
 test "a key that no record could have can't be watched" {
   key: Text = each("", " ", "a=b", "a\nb", " a", "a\r", "\u{feff}a", "\u{0}")
   expect Watchlist(["mode", key]) fails InvalidKey { .. }

@@ -16,6 +16,7 @@ type Entry =
   | windows_record(Key, Value)
   | record_after_crash(Key, Value)
   | record_after_torn_one(Key, Key, Value)
+  | record_after_timestamp(Key, Value)
   | blank
   | garbage
 
@@ -25,6 +26,7 @@ fn Entry.line(self) -> Text {
     :windows_record(key, value) => "{key.name} = {value.name}\r\n"
     :record_after_crash(key, value) => "\u{0}\u{0}{key.name}={value.name}\n"
     :record_after_torn_one(torn, key, value) => "{torn.name}=o\u{0}{key.name}={value.name}\n"
+    :record_after_timestamp(key, value) => "10:00 {key.name}={value.name}\n"
     :blank => "\n"
     :garbage => "mode\n"
   }
@@ -33,14 +35,23 @@ fn Entry.line(self) -> Text {
 fn Entry.change(self) -> (Key, Value)? {
   match self {
     :record(key, value) | :windows_record(key, value) => (key, value)
-    :record_after_crash(_, _) | :record_after_torn_one(_, _, _) | :blank | :garbage => none
+    :record_after_crash(_, _) | :record_after_torn_one(_, _, _) => none
+    :record_after_timestamp(_, _) | :blank | :garbage => none
+  }
+}
+
+fn Entry.is_unreadable(self) -> Bool {
+  match self {
+    :record(_, _) | :windows_record(_, _) | :blank => false
+    :record_after_crash(_, _) | :record_after_torn_one(_, _, _) | :garbage => true
+    :record_after_timestamp(key, _) => key is not :unwatched
   }
 }
 
 fn expected_findings(entries: [Entry]) -> List<Finding> {
   var found = List<Finding>()
   for index, entry in entries {
-    if entry.change() is none and entry is not :blank { found.push(:unreadable(index + 1)) }
+    if entry.is_unreadable() { found.push(:unreadable(index + 1)) }
     (key, value) = entry.change() else continue
     if key is :unwatched { continue }
 
