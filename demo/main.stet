@@ -38,6 +38,11 @@ fn load_checkpoint(path: Path) -> Checkpoint {
 }
 
 fn check_log(log: Path, checkpoint: Path) {
+  // It doesn't stop while there's a backlog.
+  claim if succeeds {
+    last keywatch.scan returned report and not report.stopped_early
+  }
+
   // Runs that overlapped would start from the same checkpoint, and both raise its alerts.
   _lock = io.lock("{checkpoint}.lock")
 

@@ -39,6 +39,13 @@ echo '{' > damaged
 if ./demo log damaged 2> err; then exit 1; fi
 grep -q 'the checkpoint in damaged is damaged' err
 
+echo "One run works through a backlog of several batches."
+seq 250000 | sed 's/^/workers=x/' > backlog
+./demo backlog backlog-state > out
+seq 250000 | sed 's/.*/line &: workers = "x&" was rejected/' | cmp - out
+./demo backlog backlog-state > out
+expect "$(cat out)" ''
+
 echo "Runs that overlap each other and a writer raise each alert once."
 : > busy
 seq 200000 | sed 's/^/workers=x/' >> busy &
