@@ -33,6 +33,8 @@ fn main() {
 ```
 
 - The log is UTF-8, with one `key=value` record on each line. A record is complete once its line feed is written.
+- **CR alone ends no line.** A log with such line ends is one half-written record, and gives no finding.
+- **A torn record hides the next one, if that's joined straight to it.** `color=re` and then `tls=1.0` make `color=retls=1.0`, which is one record of `color`, and nothing is said about `tls`. So a writer has to end or take back a torn record before it goes on.
 - A finding is an `:alert(alert)` or an `:unreadable(line_number)`. An `Alert` has `line_number`, `key`, `value` and a `reason`, which is `:rejected` or `:repeated`.
 - A line is unreadable if it isn't a record, or may hide one. That includes any line with a zero byte, and `10:00 tls=1.0` or `export tls=1.0` where `tls` is watched. No rule can tell those from keys with spaces in them, so `max workers=3` is unreadable too where only `workers` is watched. Watch `max workers` as well, and it's a record of that key.
 - Only the part of a key after its last space or tab is tried in that way. So `[10:00]tls=1.0` and `at=10:00 tls=1.0` give no finding, and nor does `10:00 max workers=3` where only `max workers` is watched.
