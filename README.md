@@ -1,6 +1,6 @@
 # keywatch
 
-A Stet package that scans an append-only log of settings. It alerts when a watched key takes a value that your registry rejects, or one that it held before. Each scan resumes from the last one's checkpoint, so it suits a timer.
+A Stet package that scans an append-only log of settings. It alerts when a watched key takes a value that your registry rejects, or goes back to one that it held before. Each scan resumes from the last one's checkpoint, so it suits a timer.
 
 ## Using it
 
@@ -36,6 +36,7 @@ fn main() {
 - **CR alone ends no line.** A log with such line ends is one half-written record, and gives no finding.
 - **A torn record hides the next one, if that's joined straight to it.** `color=re` and then `tls=1.0` make `color=retls=1.0`, which is one record of `color`, and nothing is said about `tls`. So a writer has to end or take back a torn record before it goes on.
 - A finding is an `:alert(alert)` or an `:unreadable(line_number)`. An `Alert` has `line_number`, `key`, `value` and a `reason`, which is `:rejected` or `:repeated`.
+- Restating a key's current value isn't a repeat, though a rejected value alerts every time. The current value isn't known in a checkpoint that an earlier version saved, or once a scan has passed a line without watching the key. Until the key's next record, any value that it has held is then a repeat.
 - A line is unreadable if it isn't a record, or may hide one. That includes any line with a zero byte, and `10:00 tls=1.0` or `export tls=1.0` where `tls` is watched. No rule can tell those from keys with spaces in them, so `max workers=3` is unreadable too where only `workers` is watched. Watch `max workers` as well, and it's a record of that key.
 - Only the part of a key after its last space or tab is tried in that way. So `[10:00]tls=1.0` and `at=10:00 tls=1.0` give no finding, and nor does `10:00 max workers=3` where only `max workers` is watched.
 - A scan fails with `LogRewritten` if what it had examined was cut or replaced, before the scan or during it, with `io.Error` if it can't be read, or with your registry's own failure. Your checkpoint is then as it was.

@@ -1,5 +1,5 @@
 // Scans an append-only log of `key=value` lines, and alerts when a watched key takes a value that
-// the caller's registry rejects, or one that it held before.
+// the caller's registry rejects, or goes back to one that it held before.
 
 pub module
 
@@ -23,7 +23,7 @@ const chunk_size = 1 << 16
 // This much of what was scanned is read again, to notice a log that has been replaced.
 const tail_size = 4096
 
-// Where a scan stopped, and the values that the watched keys had held by then.
+// Where a scan stopped, the values that the watched keys had held by then, and their current ones.
 pub type Checkpoint { progress: Progress, tail_checksum: u32 }
   where progress.line_count <= progress.offset, "has more lines than bytes"
 
@@ -151,6 +151,7 @@ pub fn scan<E>(
 
   // What's added from now on is left for the next scan, so a busy writer can't keep this one going.
   size = log.size()
+  first_offset = from.offset()
   var progress = take from.progress, found = List<Finding>()
 
   // A read that has no complete line is tried again at twice the size.
@@ -230,6 +231,7 @@ pub fn scan<E>(
   }
 
   confirm_tail(log, progress.offset, tail)
+  if progress.offset > first_offset { progress.forget_unwatched(watched) }
   checkpoint = Checkpoint { progress, tail_checksum: crc.crc32(0, tail) }
   Report { findings: found, checkpoint, stopped_early }
 }

@@ -18,10 +18,10 @@ test "a scan resumes where the last one stopped" {
   expect first.shown() == [`line 2: b = "bad" was rejected`]
   expect first.checkpoint.offset() == 10 and first.checkpoint.line_count() == 2
 
-  second = scan_of("a=1\nb=bad\na=1\n", first.checkpoint)
-  expect second.shown() == [`line 3: a = "1" was repeated`]
+  second = scan_of("a=1\nb=bad\na=2\na=1\n", first.checkpoint)
+  expect second.shown() == [`line 4: a = "1" was repeated`]
 
-  third = scan_of("a=1\nb=bad\na=1\n", second.checkpoint)
+  third = scan_of("a=1\nb=bad\na=2\na=1\n", second.checkpoint)
   expect third.findings.is_empty() and third.checkpoint == second.checkpoint
 }
 
@@ -32,7 +32,7 @@ test "an empty log has no findings" {
 
 test "a record is read whole wherever a chunk ends, and however long it is" {
   value = "x".repeat(each(chunk_size - 4, chunk_size - 3, chunk_size - 2, 5 * chunk_size))
-  complete = "a={value}\nb=1\na={value}\n"
+  complete = "a={value}\na=1\na={value}\n"
   report = scan_of(complete + each("", "a={value}"))
   expect report.findings == [:alert(Alert { line_number: 3, key: "a", value, reason: :repeated })]
   expect report.checkpoint.offset() == complete.size
@@ -90,7 +90,7 @@ test "a checkpoint that an earlier version saved still fits its log" {
   log = "a=1\n" + "other=1\n".repeat(1000)
   saved = `{"progress":{"offset":8004,"line_count":1001,"history":{"a":["1"]}},`
     + `"tail_checksum":351695737}`
-  expect json.encode(scan_of(log).checkpoint) == saved
+  expect json.encode(scan_of(log).checkpoint) == saved.replace(`]}`, `]},"current":{"a":"1"}`)
   expect scan_of(log + "a=1\n", json.decode_saved<Checkpoint>(saved)).shown()
     == [`line 1002: a = "1" was repeated`]
 }
@@ -126,7 +126,10 @@ test "a half-written record may be taken back during a scan" {
 
 test "a saved checkpoint has the offset and the watched keys' values, and nothing of other keys" {
   saved = json.encode(scan_of("a=1\npassword=hunter2\na=2\n").checkpoint)
-  expect saved.starts_with(`{"progress":{"offset":25,"line_count":3,"history":{"a":["1","2"]}},`)
+  expect saved.starts_with(
+    `{"progress":{"offset":25,"line_count":3,"history":{"a":["1","2"]},"current":{"a":"2"}},`
+  )
+
   expect scan_of("a=1\npassword=hunter2\na=2\na=1\n", json.decode_saved<Checkpoint>(saved)).shown()
     == [`line 4: a = "1" was repeated`]
 }
@@ -144,9 +147,10 @@ test "a damaged checkpoint isn't taken for a new one" {
 }
 
 test "batches add up to what one scan finds" {
-  contents = "a=1\nother=padding\n".repeat(20_000) + each("", "a=")
+  // In each 18 bytes, a value is gone back to and then restated.
+  contents = "a=1\nother=0\na = 1\na=2\nother=0\na = 2\n".repeat(10_000) + each("", "a=")
   whole = scan_of(contents)
-  expect not whole.stopped_early and whole.findings.size == 19_999
+  expect not whole.stopped_early and whole.findings.size == 19_998
 
   batch_size: BatchSize = each(1, 5000)
   var from = Checkpoint(), found = List<Finding>()

@@ -10,11 +10,12 @@ import ./rules {
 import ./lemmas
 
 // How much of a log has been examined, and the values that each watched key held in that part.
-// The fields have no defaults, so that a saved one that lacks any of them is refused.
+// A saved one that lacks a field is refused, apart from `current`, which earlier versions lacked.
 pub type Progress {
   pub readonly offset: Size,
   pub readonly line_count: Size,
   history: Map<Text, Set<Text>>,
+  current: Map<Text, Text> = Map(),  // the value in each key's last record, where that's known
 }
 
 pub Progress is Json
@@ -71,7 +72,9 @@ pub fn Progress.examine<E>(
         }
 
         is_new = @history.get_or_insert(key, Set()).add(value)
-        if not is_new {
+        is_restated = @current.get(key) == value
+        if not is_restated { @current[key] = value }
+        if not is_new and not is_restated {
           found.push(:alert(Alert { line_number, key, value, reason: :repeated }))
         }
       }
@@ -80,6 +83,12 @@ pub fn Progress.examine<E>(
 
   @offset += end + 1
   found
+}
+
+// Call this after passing any lines, since they may have changed the keys that weren't watched.
+// `examine` leaves it to its caller, so that a long watchlist isn't visited after every read.
+pub fn Progress.forget_unwatched(edit self, watched: Watchlist) {
+  @current.retain((key, _) => watched.has(key))
 }
 
 // Always ask the registry through this, since a claim can only count a named function's calls.

@@ -29,11 +29,12 @@ test "an unreadable line is reported, and the scan goes on" {
     == ["line 1: not a readable key=value record", `line 2: a = "bad" was rejected`]
 }
 
-test "going back to an old value, or restating the current one, is a repeat" {
+test "going back to an old value is a repeat, but restating the current one isn't" {
   var progress = Progress()
   expect progress.shown("a=1\na=2\n").is_empty()
-  expect progress.shown("a=1\na=1\n")
-    == [`line 3: a = "1" was repeated`, `line 4: a = "1" was repeated`]
+  expect progress.shown("a=1\na=1\n") == [`line 3: a = "1" was repeated`]
+  expect progress.shown("b=2\na=2\u{0}\n10:00 a=2\n").size == 2
+  expect progress.shown("a=1\na=2\n") == [`line 9: a = "2" was repeated`]
 }
 
 test "another key's value, or one that's only similar, isn't a repeat" {
@@ -43,10 +44,10 @@ test "another key's value, or one that's only similar, isn't a repeat" {
 
 test "a value that's rejected and repeated raises both alerts" {
   var progress = Progress()
-  expect progress.shown("a=bad\na=bad\n") == [
+  expect progress.shown("a=bad\na=1\na=bad\n") == [
     `line 1: a = "bad" was rejected`,
-    `line 2: a = "bad" was rejected`,
-    `line 2: a = "bad" was repeated`,
+    `line 3: a = "bad" was rejected`,
+    `line 3: a = "bad" was repeated`,
   ]
 }
 

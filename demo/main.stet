@@ -6,7 +6,7 @@ import io
 import json
 import keywatch { Checkpoint, Watchlist }
 
-// Prints an alert when tls, mode or workers takes an unexpected value, or an old one.
+// Prints an alert when tls, mode or workers takes an unexpected value, or goes back to an old one.
 data Options {
   log: cli.File,         // the log, with a key=value record on each line
   checkpoint: cli.File,  // where to keep the place between runs

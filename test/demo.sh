@@ -80,6 +80,6 @@ echo '{"progress":{"offset":4294967292,"line_count":9,"history":{}},"tail_checks
 printf 'tls=1.0\ntls=1.3\n' >> huge
 ./demo huge huge-state > out
 expect "$(cat out)" 'line 10: tls = "1.0" was rejected'
-echo 'tls=1.3' >> huge
+printf 'tls=1.3\ntls=1.2\ntls=1.3\n' >> huge
 ./demo huge huge-state > out
-expect "$(cat out)" 'line 12: tls = "1.3" was repeated'
+expect "$(cat out)" 'line 14: tls = "1.3" was repeated'

@@ -66,3 +66,55 @@ test "a log with something before its keys doesn't pass as clean" {
   expect scan_of(log, keys: demo_keys + ["max workers"]).findings
     == [:unreadable(1), :unreadable(2), rejected(6, "max workers", "99")]
 }
+
+fn repeated(line_number: Size, key: Text, value: Text) -> Finding {
+  :alert(Alert { line_number, key, value, reason: :repeated })
+}
+
+fn Report.reloaded(self) -> Checkpoint { json.decode_saved<Checkpoint>(json.encode(@checkpoint)) }
+
+test "restating a value isn't a repeat, but going back to one is" {
+  lines = ["tls=1.3", "tls=1.3", "mode=live", "tls=1.2", "tls=1.3", "oops", "tls = 1.3"]
+  var log = "", from = Checkpoint(), found = List<Finding>()
+  for line in lines {
+    log += "{line}\n"
+    report = scan_of(log, from)
+    found.extend(report.findings)
+    from = report.reloaded()
+  }
+
+  expect found == [repeated(5, "tls", "1.3"), :unreadable(6)]
+  expect scan_of(log).findings == found
+}
+
+test "a rejected value alerts each time that it's restated" {
+  expect scan_of("tls=1.0\ntls=1.0\ntls=1.2\ntls=1.0\n").findings == [
+    rejected(1, "tls", "1.0"),
+    rejected(2, "tls", "1.0"),
+    rejected(4, "tls", "1.0"),
+    repeated(4, "tls", "1.0"),
+  ]
+
+  expect Registry.accepts.calls.size == 4
+}
+
+test "a key's current value isn't known once a scan has passed any line without watching it" {
+  first = scan_of("tls=1.3\n")
+  log = "tls=1.3\n" + each("tls=1.2\n", "mode=live\n", "oops\n", "\n")
+  second = scan_of(log, first.reloaded(), keys: ["mode"])
+  expect scan_of(log + "tls=1.3\ntls=1.3\n", second.reloaded()).findings
+    == [repeated(3, "tls", "1.3")]
+}
+
+test "a scan that passes no line forgets no current value" {
+  first = scan_of("tls=1.3\n")
+  second = scan_of("tls=1.3\n" + each("", "tls=1."), first.checkpoint, keys: ["mode"])
+  expect scan_of("tls=1.3\ntls=1.3\n", second.checkpoint).findings.is_empty()
+}
+
+test "no current value is known in a checkpoint that an earlier version saved" {
+  saved = `{"progress":{"offset":16,"line_count":2,"history":{"tls":["1.2","1.3"]}},`
+    + `"tail_checksum":1254328193}`
+  log = "tls=1.2\ntls=1.3\ntls=1.3\ntls=1.3\n"
+  expect scan_of(log, json.decode_saved<Checkpoint>(saved)).findings == [repeated(3, "tls", "1.3")]
+}

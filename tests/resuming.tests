@@ -57,7 +57,8 @@ fn expected_findings(entries: [Entry]) -> List<Finding> {
 
     alert = Alert { line_number: index + 1, key: key.name, value: value.name, reason: :rejected }
     if value is :bad or (key is :level and value is :off) { found.push(:alert(alert)) }
-    if entries[..index].any(earlier => earlier.change() == (key, value)) {
+    held = entries[..index].filter_map(earlier => earlier.change()).filter(((k, _)) => k == key)
+    if held.has((key, value)) and held.last() != (key, value) {
       found.push(:alert(Alert { ..alert, reason: :repeated }))
     }
   }
@@ -123,8 +124,15 @@ test "the registry is asked once about each record, even one that takes several 
 
 test "a scan that's retried after a disk error loses nothing and repeats nothing" {
   // The long line takes several reads, so that one can fail after some findings have been made.
-  Fs.write_file("log", "mode=bad\nunwatched={"x".repeat(100_000)}\nmode=bad\n")
-  entries: List<Entry> = [:record(:mode, :bad), :record(:unwatched, :on), :record(:mode, :bad)]
+  Fs.write_file("log", "mode=bad\nunwatched={"x".repeat(100_000)}\nmode=bad\nmode=on\nmode=bad\n")
+  entries: List<Entry> = [
+    :record(:mode, :bad),
+    :record(:unwatched, :on),
+    :record(:mode, :bad),
+    :record(:mode, :on),
+    :record(:mode, :bad),
+  ]
+
   var saved = json.encode(Checkpoint()), found = List<Finding>()
   simulate(
     () => for _ in 0..3 {

@@ -13,7 +13,7 @@ fn scan_of(contents: Str, from: Checkpoint, watched: Watchlist) -> Report {
 }
 
 // Gives the key each of these different values, saves the checkpoint, and gives it them again.
-// Each has to be new the first time, and a repeat the second.
+// Each has to be new the first time, and a repeat the second, unless the key never left it.
 fn expect_remembered(key: Text, values: [Text]) {
   watched = Watchlist([key])
   log = values.map(value => "{key}={value}\n").join("")
@@ -23,10 +23,16 @@ fn expect_remembered(key: Text, values: [Text]) {
   loaded = json.decode_saved<Checkpoint>(json.encode(first.checkpoint))
   expect loaded == first.checkpoint
 
+  if values.last() is some(current) {
+    expect scan_of("{log}{key}={current}\n", loaded, watched).findings.is_empty()
+  }
+
   var repeats = List<Finding>()
   for index, value in values {
     line_number = values.size + index + 1
-    repeats.push(:alert(Alert { line_number, key, value, reason: :repeated }))
+    if values.size > 1 {
+      repeats.push(:alert(Alert { line_number, key, value, reason: :repeated }))
+    }
   }
 
   expect scan_of(log + log, loaded, watched).findings == repeats
