@@ -1,6 +1,7 @@
 // The log's format, and the choice of which keys matter.
 
 const byte_order_mark = "\u{feff}"
+const gaps = ascii_set(" \t")
 
 // The keys that may cause alerts.
 pub type Watchlist { keys: Set<Text> }
@@ -63,7 +64,10 @@ pub fn read_line(line: [u8], watched: Watchlist) -> Line {
 
 // `10:00 tls` can't be told from a key with a space in it, so it's reported if `tls` is watched.
 fn unwatched_line(key: [u8], watched: Watchlist) -> Line {
-  gap = key.find_last_where(byte => byte is ' ' | '\t') else return :ignored
+  // Most keys have no gap, and this finds that out much faster than the search from the end.
+  if key.find_in(gaps) is none { return :ignored }
+
+  gap = key.find_last_where(byte => gaps.has(byte)) else return :ignored
   if key[gap + 1..].utf8() is some(word) and watched.has(word) { :unreadable } else { :ignored }
 }
 
