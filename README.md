@@ -43,6 +43,7 @@ fn main() {
 - After rotating a log, scan the old file once more with its checkpoint, or its last records are never examined. Then start the new one from `Checkpoint()`, which has no history.
 - For a long backlog, pass `batch_size: 100_000`, and scan again while `report.stopped_early`. Otherwise all the findings are in memory at once.
 - A checkpoint holds each distinct value of each watched key, so it grows with those, and so does the time to save it after each batch.
+- A checkpoint that this version saves is refused by versions that kept no current values.
 - A line is held in memory whole, even if its key isn't watched, and so is a run of zero bytes.
 
 ## The demo
@@ -68,7 +69,8 @@ The proofs are for a registry that answers from the data that it has, without re
 If the log stays as it is during a scan, and the scan succeeds:
 
 - The offset never moves back, and moves forward only to the end of a complete record. No complete record is left behind, unless the report says that its batch was full.
-- The findings are exactly those due for the records that were passed, each once and in order: a rejection where the registry rejects a watched key's value, a repeat where that key held the value earlier while it was watched, and a notice of each unreadable line.
+- The findings are exactly those due for the records that were passed, each once and in order: a rejection where the registry rejects a watched key's value, a repeat where that key held the value earlier while it was watched and it isn't the key's known current value, and a notice of each unreadable line.
+- A watched key's current value is the one in its last record, or stays as it was if the scan passed none. Any other key's becomes unknown, unless the scan passed no line at all.
 - With the same watchlist and registry, any run of resumed scans of a growing log reports what one scan of those records would.
 - No alert is about a key that isn't watched.
 - The registry is asked as many times as there are records of watched keys. The proof counts the calls of one helper, `ask`. That nothing goes round it, and what each question is, are only tested.
@@ -88,6 +90,7 @@ And also:
 - A watchlist refuses only a key that's empty, has an `=`, a line feed or a zero byte in it, has space at either end, or starts with a byte-order mark. Any other key is recognized in its `key=value` record, if the value has no zero byte.
 - A complete line with a zero byte anywhere in it, as a crash can leave, is reported as unreadable, and never taken for a record.
 - A record of a watched key is never passed over in silence because of a prefix, if the prefix has no `=` and ends in a space or a tab, and the key has neither.
+- A run of the demo only succeeds if its last batch didn't stop early.
 
 The compiler checks that the registry changes nothing, though it may print or log.
 
@@ -101,5 +104,5 @@ A scan compares the log with the last 4 KB that were examined: at its start, aft
 - A registry that reads a file or waits.
 - Retrying after a failure.
 - That a scan stops at the first read that fills its batch.
-- Refusing a damaged checkpoint, and loading one that an earlier version saved.
-- The wording of findings, that they're safe to print, and the demo.
+- Refusing a damaged checkpoint, and loading one that an earlier version saved, with no current value known.
+- The wording of findings, that they're safe to print, and the rest of the demo.

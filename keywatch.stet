@@ -9,7 +9,7 @@ import json { Json }
 import ./findings
 import ./progress { Progress, ask }
 import ./records
-import ./rules { events_of, has_tail, is_scan, records_between, tail_of }
+import ./rules { events_of, has_tail, is_scan, keeps_unwatched, records_between, tail_of }
 import ./lemmas
 
 pub type Watchlist = records.Watchlist
@@ -93,6 +93,17 @@ pub fn scan<E>(
     }
   } except [accepts]
 
+  // Once it passes a line, it no longer knows the current value of a key that it didn't watch.
+  claim if succeeds and result.checkpoint.offset() > origin.offset {
+    every key: Text {
+      watched.includes(key) or result.checkpoint.progress.current_value(key) is none
+    }
+  }
+
+  claim if succeeds and result.checkpoint.offset() == origin.offset {
+    keeps_unwatched(origin, watched, result.checkpoint.progress)
+  }
+
   // It refuses a log that doesn't fit the checkpoint, and no other. The next checkpoint fits too.
   claim every contents: List<u8> {
     if io.holds(log.name, contents) {
@@ -159,6 +170,7 @@ pub fn scan<E>(
   while progress.offset < size {
     invariant not stopped_early and wanted >= 1 and progress.offset >= origin.offset
     invariant progress.line_count <= progress.offset
+    invariant keeps_unwatched(origin, watched, progress)
     invariant if batch_size is some(enough) { found.size < enough + 2 * chunk_size }
     invariant every contents: List<u8> {
       if io.holds(log.name, contents) {

@@ -3,8 +3,8 @@
 import ./progress { Progress }
 import ./records { Watchlist }
 import ./rules {
-  Event, complete_lines, due, due_for_line, has_absorbed, is_end_of_complete_lines, is_scan,
-  record_count, records_between, was_held,
+  Event, complete_lines, current_after, due, due_for_line, has_absorbed, is_end_of_complete_lines,
+  is_scan, record_count, records_between, was_held,
 }
 
 pub proof fn lines_before_last_feed(bytes: [u8], end: Int) {
@@ -40,6 +40,27 @@ proof fn held_joins(
   }
 }
 
+proof fn current_joins(
+  start: Progress,
+  middle: Progress,
+  first: [List<u8>],
+  second: [List<u8>],
+  watched: Watchlist,
+) {
+  require has_absorbed(start, first, watched, middle)
+  decreases second.size
+  claim every key: Text {
+    if watched.includes(key) {
+      current_after(start, first + second, watched, key)
+        == current_after(middle, second, watched, key)
+    }
+  }
+
+  if second.size > 0 {
+    current_joins(start, middle, first, second[..second.size - 1], watched)
+  }
+}
+
 proof fn line_joins<E>(
   start: Progress,
   middle: Progress,
@@ -52,6 +73,9 @@ proof fn line_joins<E>(
   require has_absorbed(start, first, watched, middle)
   claim due_for_line(start, first + second, line, watched, accepts)
     == due_for_line(middle, second, line, watched, accepts)
+
+  held_joins(start, middle, first, second, watched)
+  current_joins(start, middle, first, second, watched)
 }
 
 proof fn due_joins<E>(
@@ -95,6 +119,7 @@ pub proof fn scans_join<E>(
 
   // The second scan's history is the first's, with what the first one examined.
   held_joins(start, middle, complete_lines(first), complete_lines(second), watched)
+  current_joins(start, middle, complete_lines(first), complete_lines(second), watched)
   due_joins(start, middle, complete_lines(first), complete_lines(second), watched, accepts)
 }
 

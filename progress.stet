@@ -5,7 +5,7 @@ import ./findings { Alert, Finding }
 import ./records { Watchlist }
 import ./rules {
   complete_lines, due, due_for_line, events_of, has_absorbed, is_end_of_complete_lines,
-  record_count,
+  keeps_unwatched, record_count,
 }
 import ./lemmas
 
@@ -26,8 +26,12 @@ pub spec fn Progress.remembers(self, key: Text, value: Text) -> Bool {
   @history.get(key) is some(values) and values.has(value)
 }
 
+pub spec fn Progress.current_value(self, key: Text) -> Text? { @current.get(key) }
+
 pub spec fn Progress.is_new(self) -> Bool {
-  @offset == 0 and @line_count == 0 and every key: Text, value: Text { not @remembers(key, value) }
+  @offset == 0
+    and @line_count == 0
+    and every key: Text, value: Text { not @remembers(key, value) and @current_value(key) is none }
 }
 
 // Examines the complete lines in `bytes`, which are the log's from `offset` on, and moves past
@@ -44,6 +48,7 @@ pub fn Progress.examine<E>(
   claim if succeeds { @line_count <= @offset }
   claim if succeeds { is_end_of_complete_lines(bytes, @offset - old @offset) }
   claim if succeeds { has_absorbed(old self, lines, watched, self) }
+  claim if succeeds { keeps_unwatched(old self, watched, self) }
   claim if succeeds { events_of(result) == due(old self, lines, watched, accepts) }
   claim if succeeds { ask.calls.size == record_count(lines, watched) }
   claim if succeeds { result.size <= 2 * lines.size }
@@ -57,6 +62,7 @@ pub fn Progress.examine<E>(
 
     invariant 0 <= done <= lines.size and _rest.remaining() == lines[done..]
     invariant has_absorbed(old self, lines[..done], watched, self)
+    invariant keeps_unwatched(old self, watched, self)
     invariant events_of(found) == due(old self, lines[..done], watched, accepts)
     invariant ask.calls.size == record_count(lines[..done], watched) and ask never failed _
     invariant found.size <= 2 * done
@@ -88,6 +94,11 @@ pub fn Progress.examine<E>(
 // Call this after passing any lines, since they may have changed the keys that weren't watched.
 // `examine` leaves it to its caller, so that a long watchlist isn't visited after every read.
 pub fn Progress.forget_unwatched(edit self, watched: Watchlist) {
+  claim identical(self, Progress { ..old self, current: @current })
+  claim every key: Text {
+    @current_value(key) == if watched.includes(key) { (old self).current_value(key) } else { none }
+  }
+
   @current.retain((key, _) => watched.has(key))
 }
 

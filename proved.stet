@@ -6,7 +6,7 @@ import json
 import ./keywatch { BatchSize, Checkpoint, Report, Watchlist }
 import ./progress { Progress }
 import ./records { is_watchable, meaning }
-import ./rules { Event, due, due_for_line, is_rejected, is_scan, tail_of }
+import ./rules { Event, current_after, due, due_for_line, is_rejected, is_scan, tail_of }
 
 pub data NoAnswer {}
 
@@ -138,6 +138,7 @@ spec fn is_borne_out(
     :repeated(number, key, value) => watched.includes(key)
       and has_record(lines, number, key, value, watched)
       and any earlier in 1..number { has_record(lines, earlier, key, value, watched) }
+      and not still_has(lines, number - 1, key, value, watched)
     :unreadable(number) =>
       1 <= number <= lines.size and meaning(lines[number - 1], watched) is :unreadable
   }
@@ -153,8 +154,42 @@ spec fn has_record(
   1 <= number <= lines.size and meaning(lines[number - 1], watched) == :change(key, value)
 }
 
+// Whether one of the first `count` lines gives the key this value, and no later one gives it any.
+spec fn still_has(
+  lines: [List<u8>],
+  count: Int,
+  key: Text,
+  value: Text,
+  watched: Watchlist,
+) -> Bool {
+  any number in 1..=count {
+    has_record(lines, number, key, value, watched)
+      and every line in lines[number..min(count, lines.size)] {
+        not (meaning(line, watched) is :change(changed, _) and changed == key)
+      }
+  }
+}
+
+proof fn current_is_borne_out(
+  start: Progress,
+  lines: [List<u8>],
+  count: Int,
+  key: Text,
+  value: Text,
+  watched: Watchlist,
+) {
+  require start.is_new(), 0 <= count <= lines.size
+  decreases count
+  claim (current_after(start, lines[..count], watched, key) == value)
+    == still_has(lines, count, key, value, watched)
+
+  if count > 0 {
+    current_is_borne_out(start, lines, count - 1, key, value, watched)
+  }
+}
+
 // Nobody is paged about a key that they don't watch, a record that isn't there, a value that their
-// registry accepts as if it were rejected, or a value's first use as if it were a repeat.
+// registry accepts as if it were rejected, or a first use or a restatement as if it were a repeat.
 pub proof fn no_false_alarm(
   start: Progress,
   lines: [List<u8>],
@@ -185,6 +220,10 @@ proof fn line_is_borne_out(
   claim every event in due_for_line(start, lines[..at], lines[at], watched, accepts) {
     is_borne_out(event, lines, watched, accepts)
   }
+
+  if meaning(lines[at], watched) is :change(key, value) {
+    current_is_borne_out(start, lines, at, key, value, watched)
+  }
 }
 
 // Whatever someone could find by reading the log, they're told.
@@ -200,6 +239,10 @@ pub proof fn no_missed_alarm(
 
   at = match event {
     :rejected(number, _, _) | :repeated(number, _, _) | :unreadable(number) => number - 1
+  }
+
+  if event is :repeated(_, key, value) {
+    current_is_borne_out(start, lines, at, key, value, watched)
   }
 
   stays_due(start, lines, at, event, watched, accepts)

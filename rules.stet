@@ -41,6 +41,18 @@ pub spec fn was_held(
   from.remembers(key, value) or any line in lines { meaning(line, watched) == :change(key, value) }
 }
 
+// The value in the key's last record among the lines, or else the one that `from` knows.
+pub spec fn current_after(
+  from: Progress,
+  lines: [List<u8>],
+  watched: Watchlist,
+  key: Text,
+) -> Text? {
+  last = lines.last() else return from.current_value(key)
+  if meaning(last, watched) is :change(changed, value) and changed == key { return value }
+  current_after(from, lines[..lines.size - 1], watched, key)
+}
+
 // The sizes only rule out texts that no program could hold.
 pub spec fn is_rejected<E>(key: Text, value: Text, accepts: fn(Str, Str) -> Bool fails E) -> Bool {
   max(key.size, value.size) <= Size.max_items() and accepts(key, value) returns false
@@ -62,7 +74,11 @@ pub spec fn due_for_line<E>(
     :change(key, value) => {
       var events = List<Event>()
       if is_rejected(key, value, accepts) { events.push(:rejected(number, key, value)) }
-      if was_held(from, earlier, watched, key, value) { events.push(:repeated(number, key, value)) }
+      is_restated = current_after(from, earlier, watched, key) == value
+      if was_held(from, earlier, watched, key, value) and not is_restated {
+        events.push(:repeated(number, key, value))
+      }
+
       events
     }
   }
@@ -91,15 +107,29 @@ pub spec fn records_between(contents: [u8], start: Int, end: Int, watched: Watch
   record_count(complete_lines(contents[start..end]), watched)
 }
 
-// Whether `after` has counted these lines since `before`, and remembers their values and no others.
+// Whether `after` has counted these lines since `before`, remembers their values and no others, and
+// has the right current value for each watched key.
 pub spec fn has_absorbed(
   before: Progress,
   lines: [List<u8>],
   watched: Watchlist,
   after: Progress,
 ) -> Bool {
-  after.line_count == before.line_count + lines.size and every key: Text, value: Text {
-    after.remembers(key, value) == was_held(before, lines, watched, key, value)
+  after.line_count == before.line_count + lines.size
+    and every key: Text, value: Text {
+      after.remembers(key, value) == was_held(before, lines, watched, key, value)
+    }
+    and every key: Text {
+      if watched.includes(key) {
+        after.current_value(key) == current_after(before, lines, watched, key)
+      }
+    }
+}
+
+// Whether the keys that aren't watched have the current values that they had.
+pub spec fn keeps_unwatched(before: Progress, watched: Watchlist, after: Progress) -> Bool {
+  every key: Text {
+    watched.includes(key) or after.current_value(key) == before.current_value(key)
   }
 }
 
