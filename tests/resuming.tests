@@ -115,6 +115,50 @@ test "scans between any writes find what the model does" (
   }
 }
 
+// Some lines, and the scan that passes them.
+data Round { entries: List<Entry>, keys: Set<Key> }
+
+// Each line is paired with the keys that were watched when it was passed.
+fn is_repeat(passed: [(Entry, Set<Key>)], key: Key, value: Value) -> Bool {
+  was_held = passed.any(((entry, keys)) => keys.has(key) and entry.change() == (key, value))
+  for (entry, keys) in reverse passed {
+    if not keys.has(key) { break }
+    if entry.change() is some((changed, current)) and changed == key {
+      return was_held and value != current
+    }
+  }
+
+  was_held
+}
+
+test "repeats are what the model says while the watchlist changes" (rounds: List<Round>) {
+  var log = "", saved = json.encode(Checkpoint()), passed = List<(Entry, Set<Key>)>()
+  for round in rounds {
+    var expected = List<Int>()
+    for entry in round.entries {
+      if entry.change() is some((key, value)) and round.keys.has(key) {
+        if is_repeat(passed, key, value) { expected.push(passed.size + 1) }
+      }
+
+      log += entry.line()
+      passed.push((entry, round.keys))
+    }
+
+    Fs.write_file("log", log)
+    watched = Watchlist(round.keys.map(key => copy key.name))
+    from = json.decode_saved<Checkpoint>(saved)
+    report = keywatch.scan(io.open("log"), from, watched, (_, _) => true)
+    saved = json.encode(report.checkpoint)
+
+    var repeats = List<Int>()
+    for finding in report.findings {
+      if finding is :alert(alert) { repeats.push(alert.line_number) }
+    }
+
+    expect repeats == expected
+  }
+}
+
 test "the registry is asked once about each record, even one that takes several reads" {
   long = "x".repeat(200_000)
   Fs.write_file("log", "mode=on\nlevel={long}\nunwatched=on\nmode=on\nmode=bad\nlevel=")
