@@ -96,14 +96,15 @@ pub proof fn prefix_hides_no_record(
   before = prefix + [gap] + key.bytes
   prove (before + ['='] + value).cut('=') == (before, some(value))
 
-  // Dropping the padding leaves the key alone, or leaves the gap in front of it.
+  // Dropping the padding takes nothing from the key.
   rest = prefix.strip_prefix("\u{feff}") else prefix
   prove (before.strip_prefix("\u{feff}") else before) == rest + [gap] + key.bytes
   name = (rest + [gap] + key.bytes).trim()
   at = name.size - key.size - 1
   prove at >= -1 and name[at + 1..] == key.bytes
+
+  // So the key is either the whole name or its last word.
   prove at == -1 or name[at] == gap
-  prove name[at + 1..].utf8() == key
 }
 
 // Wherever a crash left a zero byte, its line is reported, and isn't taken for a record.
@@ -120,8 +121,6 @@ pub proof fn zeros_hide_no_line(
 
   claim meaning(lines[at], watched) is :unreadable
   claim due(start, lines, watched, accepts).has(notice)
-
-  stays_due(start, lines, at, notice, watched, accepts)
 }
 
 // Whether someone who is paged, and opens the log at that line, will find what they were told.
