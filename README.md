@@ -37,7 +37,7 @@ fn main() {
 - **A torn record hides the next one, if that's joined straight to it.** `color=re` and then `tls=1.0` make `color=retls=1.0`, which is one record of `color`, and nothing is said about `tls`. So a writer has to end or take back a torn record before it goes on.
 - A finding is an `:alert(alert)` or an `:unreadable(line_number)`. An `Alert` has `line_number`, `key`, `value` and a `reason`, which is `:rejected` or `:repeated`.
 - Restating a key's current value isn't a repeat, though a rejected value alerts every time. The current value isn't known in a checkpoint that an earlier version saved, or once a scan has passed a line without watching the key. Until the key's next record, any value that it has held is then a repeat.
-- A line is unreadable if it isn't a record, or may hide one. That includes any line with a zero byte, and `10:00 tls=1.0` or `export tls=1.0` where `tls` is watched. No rule can tell those from keys with spaces in them, so `max workers=3` is unreadable too where only `workers` is watched. Watch `max workers` as well, and it's a record of that key.
+- A line that's neither blank nor a record is unreadable. So is any line with a zero byte, and so are `10:00 tls=1.0` and `export tls=1.0` where `tls` is watched. No rule can tell those from keys with spaces in them, so `max workers=3` is unreadable too where only `workers` is watched. Watch `max workers` as well, and it's a record of that key.
 - Only the part of a key after its last space or tab is tried in that way. So `[10:00]tls=1.0` and `at=10:00 tls=1.0` give no finding, and nor does `10:00 max workers=3` where only `max workers` is watched.
 - A scan fails with `LogRewritten` if what it had examined was cut or replaced, before the scan or during it, with `io.Error` if it can't be read, or with your registry's own failure. Your checkpoint is then as it was.
 - After rotating a log, scan the old file once more with its checkpoint, or its last records are never examined. Then start the new one from `Checkpoint()`, which has no history.
@@ -60,11 +60,11 @@ demo/main.stet is a whole program for a timer, with batches. It watches `tls`, `
 
 It counts an alert as delivered once it's printed, so a pager that fails at the other end of a pipe loses it. Where that matters, call your pager before you save the checkpoint.
 
-It scanned 50 million records (1.4 GB, one in a hundred watched) in 1.3 s and 35 MB.
+It scanned 50 million records (1.4 GB, one in a hundred watched) in 1.5 s and 35 MB.
 
 ## What's proved
 
-The proofs are for a registry that answers from the data that it has, without reading a file or the clock. The claims are on `scan` and in proved.stet, and rules.stet has their terms.
+The proofs are for a registry that answers from the data that it has, without reading a file or the clock. The claims are on `scan`, `Watchlist.new` and the demo's `check_log`, and in proved.stet, and rules.stet has their terms.
 
 If the log stays as it is during a scan, and the scan succeeds:
 
@@ -104,5 +104,6 @@ A scan compares the log with the last 4 KB that were examined: at its start, aft
 - A registry that reads a file or waits.
 - Retrying after a failure.
 - That a scan stops at the first read that fills its batch.
-- Refusing a damaged checkpoint, and loading one that an earlier version saved, with no current value known.
+- Refusing a damaged checkpoint.
+- That a checkpoint from an earlier version loads, with no current value known.
 - The wording of findings, that they're safe to print, and the rest of the demo.
