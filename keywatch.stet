@@ -23,8 +23,12 @@ const chunk_size = 1 << 16
 // This much of what was scanned is read again, to notice a log that has been replaced.
 const tail_size = 4096
 
+// How the disk identifies a file, whatever its name is.
+data FileIdentity { device: Int, inode: Int }
+
 // Where a scan stopped, the values that the watched keys had held by then, and their current ones.
-pub type Checkpoint { progress: Progress, tail_checksum: u32 }
+// It has no `file` until it has passed a line, or if an earlier version saved it.
+pub type Checkpoint { progress: Progress, tail_checksum: u32, file: FileIdentity? = none }
   where progress.line_count <= progress.offset, "has more lines than bytes"
 
 pub Checkpoint is Json { is_saved = true }
@@ -152,8 +156,7 @@ pub fn scan<E>(
   // holds, and a line has at most two findings.
   claim if succeeds and batch_size is some(enough) { result.findings.size < enough + 2 * 65_536 }
 
-  // A pipe has no size, so it would pass for a log to which nothing is ever added.
-  if log.stat().kind is not :file { fail log.error(:not_file) }
+  identity = identify(log)
 
   // The last bytes that were examined. The log may be replaced at any moment, so from here on it's
   // compared with these, and the next checkpoint is made from them.
@@ -244,8 +247,17 @@ pub fn scan<E>(
 
   confirm_tail(log, progress.offset, tail)
   if progress.offset > first_offset { progress.forget_unwatched(watched) }
-  checkpoint = Checkpoint { progress, tail_checksum: crc.crc32(0, tail) }
+  file = if progress.offset > 0 { some(identity) } else { none }
+  checkpoint = Checkpoint { progress, tail_checksum: crc.crc32(0, tail), file }
   Report { findings: found, checkpoint, stopped_early }
+}
+
+fn identify(log: io.File) -> FileIdentity {
+  stat = log.stat()
+
+  // A pipe has no size, so it would pass for a log to which nothing is ever added.
+  if stat.kind is not :file { fail log.error(:not_file) }
+  FileIdentity { device: stat.device, inode: stat.inode }
 }
 
 fn read_tail(log: io.File, offset: Size) -> List<u8> {

@@ -90,9 +90,23 @@ test "a checkpoint that an earlier version saved still fits its log" {
   log = "a=1\n" + "other=1\n".repeat(1000)
   saved = `{"progress":{"offset":8004,"line_count":1001,"history":{"a":["1"]}},`
     + `"tail_checksum":351695737}`
-  expect json.encode(scan_of(log).checkpoint) == saved.replace(`]}`, `]},"current":{"a":"1"}`)
+  encoded = json.encode(scan_of(log).checkpoint)
+  stat = io.open("log").stat()
+  file = `,"file":{"device":` + "{stat.device}" + `,"inode":` + "{stat.inode}}"
+  expect encoded == saved.replace(`]}`, `]},"current":{"a":"1"}`).replace("737}", "737{file}}")
   expect scan_of(log + "a=1\n", json.decode_saved<Checkpoint>(saved)).shown()
     == [`line 1002: a = "1" was repeated`]
+}
+
+test "a checkpoint remembers the file that it stopped in, whatever that's called" {
+  first = scan_of("a=1\n").checkpoint
+  io.rename("log", "log.1")
+  expect first.file == identify(io.open("log.1"))
+  expect scan(io.open("log.1"), first, watched, accepts).checkpoint == first
+
+  // A copy fits too, and is then the file that's remembered, even with nothing new in it.
+  second = scan_of("a=1\n", first).checkpoint
+  expect second.file == identify(io.open("log")) and second.file != first.file
 }
 
 test "only a regular file can be scanned" {
