@@ -27,9 +27,16 @@ pub Finding is Shown {
   }
 }
 
+// A finding in one of a rotated log's files, with the name that the caller opened it by.
+pub data FileFinding { file: Text, finding: Finding }
+
+pub FileFinding is Shown {
+  fn text(self) -> Text { "{escape_unsafe(@file)} {@finding}" }
+}
+
 // JSON lets through some characters that end a line or steer a terminal. They're written as its
 // escapes, so that a quoted value can still be read back exactly.
-fn escape_unsafe(text: Str) -> Text {
+pub fn escape_unsafe(text: Str) -> Text {
   var escaped = ""
   for c in text.chars {
     if c.is_unsafe_to_print() {

@@ -35,3 +35,15 @@ test "a value in another script is shown as it is" {
   expect "{Alert { line_number: 7, key: "größe", value: "設定🔑", reason: :rejected }}"
     == `line 7: größe = "設定🔑" was rejected`
 }
+
+test "a finding in a rotated log starts with its file's name" {
+  alert = Alert { line_number: 3, key: "tls", value: "1.0", reason: :rejected }
+  expect "{FileFinding { file: "log.1", finding: :alert(alert) }}"
+    == `log.1 line 3: tls = "1.0" was rejected`
+  expect "{FileFinding { file: "größe/a\nb\u{1b}\u{202e}", finding: :unreadable(2) }}"
+    == `größe/a\u000ab\u001b\u202e line 2: not a readable key=value record`
+}
+
+test "any file's name is shown safely" (finding: FileFinding) {
+  expect not "{finding}".chars.any(c => c.is_unsafe_to_print())
+}

@@ -3,6 +3,8 @@
 
 pub module
 
+part rotation
+
 import crc
 import io
 import json { Json }
@@ -15,6 +17,7 @@ import ./lemmas
 pub type Watchlist = records.Watchlist
 pub type InvalidKey = records.InvalidKey
 pub type Finding = findings.Finding
+pub type FileFinding = findings.FileFinding
 pub type Alert = findings.Alert
 pub type Reason = findings.Reason
 

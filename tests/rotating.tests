@@ -1,0 +1,107 @@
+// Worked examples of a log that's rotated, with the demo's watchlist and registry.
+
+import file_details
+import io
+import json
+import keywatch {
+  BatchSize, Checkpoint, NoFiles, PlaceAmbiguous, PlaceLost, RotatedReport, Watchlist,
+}
+import system { FakeDisk }
+
+with Fs, Disk, FileInfo, FileControl = FakeDisk.new()
+
+const watched = Watchlist(["tls", "mode", "workers"]) catch _ { panic("these are valid keys") }
+
+fn accepts(key: Str, value: Str) -> Bool {
+  match key {
+    "tls" => value is "1.2" | "1.3"
+    "mode" => value != "debug"
+    else => value.to_int() is some(count) and 1 <= count <= 64
+  }
+}
+
+fn add(text: Str, path: Path = "log") { io.open_to_write(path).add(text) }
+
+fn rotate() {
+  if io.exists("log.2") { io.rename("log.2", "log.3") }
+  if io.exists("log.1") { io.rename("log.1", "log.2") }
+  io.rename("log", "log.1")
+  add("")
+}
+
+fn open_files(paths: [Path] = ["log.3", "log.2", "log.1", "log"]) -> List<io.File> {
+  paths.filter(path => io.exists(path)).map(path => io.open(path))
+}
+
+fn scan(from: Checkpoint = Checkpoint(), batch_size: BatchSize? = none) -> RotatedReport {
+  keywatch.scan_rotated(open_files(), from, watched, accepts, batch_size)
+}
+
+fn RotatedReport.shown(self) -> List<Text> { @findings.map(finding => "{finding}") }
+
+// The version before rotations saved this, after `tls=1.2` and `tls=1.3`.
+fn earlier_checkpoint() -> Checkpoint {
+  json.decode_saved<Checkpoint>(
+    `{"progress":{"offset":16,"line_count":2,"history":{"tls":["1.2","1.3"]},`
+      + `"current":{"tls":"1.3"}},"tail_checksum":1254328193}`
+  )
+}
+
+test "an empty list of files is refused" {
+  expect scan(each(Checkpoint(), earlier_checkpoint())) fails NoFiles {}
+}
+
+test "only regular files can be scanned" {
+  add("tls=1.2\n")
+  path: Path = each("/dev/null", ".")
+  files = open_files(if each(true, false) { [path, "log"] } else { ["log", path] })
+  expect keywatch.scan_rotated(files, Checkpoint(), watched, accepts) fails io.Error {
+    reason: :not_file,
+    ..,
+  }
+}
+
+test "a new checkpoint starts at the oldest file" {
+  add("tls=1.0\n")
+  rotate()
+  expect scan().shown() == [`log.1 line 1: tls = "1.0" was rejected`]
+}
+
+test "a scan resumes in the remembered file, though an older one fits too" {
+  add("tls=1.2\nmode=debug\n", "log.1")
+  add("tls=1.2\n")
+  from = keywatch.scan(io.open("log"), Checkpoint(), watched, accepts).checkpoint
+  add("workers=0\n")
+  expect scan(from).shown() == [`log line 2: workers = "0" was rejected`]
+}
+
+test "a file that's given twice counts once, with its first name" {
+  add("tls=1.2\ntls=1.3\nworkers=0\n")
+  file_details.make_hard_link("log", "log.1")
+  expect scan(each(Checkpoint(), earlier_checkpoint())).shown()
+    == [`log.1 line 3: workers = "0" was rejected`]
+}
+
+test "several files that fit are named, if none is the remembered one" {
+  add("mode=a\n", "log.3")
+  add("tls=1.2\ntls=1.3\n", "log.2")
+  add("tls=1.2\ntls=1.3\nworkers=0\n", "log.1")
+  add("tls=1.2\n")
+  expect scan(earlier_checkpoint()) fails PlaceAmbiguous { names: ["log.2", "log.1"] }
+  expect "{PlaceAmbiguous { names: ["log.2", "a\nb"] }}"
+    == `several files fit the checkpoint: log.2, a\u000ab`
+}
+
+test "the place is lost if no file fits, even the remembered one" {
+  add("tls=1.2\ntls=1.3\n")
+  from = scan().checkpoint
+  Fs.write_file("log", each("", "tls=1.2\n", "tls=1.3\ntls=1.2\nmode=a\n"))
+  expect scan(from) fails PlaceLost {}
+}
+
+test "a file that can't be read isn't taken for one that doesn't fit" {
+  add("tls=1.2\ntls=1.3\n")
+  from = each(scan().checkpoint, earlier_checkpoint())
+  Disk.read_at.answer_next(:failed(:other))
+  expect scan(from) fails io.Error { .. }
+}
