@@ -102,6 +102,9 @@ pub fn Progress.forget_unwatched(edit self, watched: Watchlist) {
   @current.retain((key, _) => watched.has(key))
 }
 
+// Goes to the start of another file of the same log.
+pub fn Progress.rewind(edit self) { (@offset, @line_count) = (0, 0) }
+
 // Always ask the registry through this, since a claim can only count a named function's calls.
 pub fn ask<E>(
   key: Str,

@@ -41,14 +41,56 @@ pub fn scan_rotated<E>(
     uses files.read {
   if files.is_empty() { fail NoFiles {} }
   logs = distinct_logs(files)
-  log = logs[find_place(logs, from)].file
-  report = scan(log, from, watched, accepts, batch_size)
-  found = report.findings.map(finding => FileFinding { file: log.name, finding })
-  RotatedReport {
-    findings: found,
-    checkpoint: report.checkpoint,
-    stopped_early: report.stopped_early,
+  place = find_place(logs, from)
+
+  // This comes before any older file's size is taken. A writer that has moved on has finished with
+  // the old file, so its last records can't slip in between.
+  goal = find_goal(logs, place)
+
+  var at = place, checkpoint = take from, found = List<FileFinding>(), stopped_early = false
+  loop {
+    log = logs[at].file
+    room = batch_size.map(enough => BatchSize(max(enough - found.size, 1)))
+    report = scan(log, checkpoint, watched, accepts, room)
+    for finding in take report.findings { found.push(FileFinding { file: log.name, finding }) }
+    (checkpoint, stopped_early) = (take report.checkpoint, report.stopped_early)
+
+    newest = goal else break
+    if at == newest.position {
+      // If it was copied and emptied while the older files were scanned, records were missed.
+      if checkpoint.offset() == 0 { fail LogRewritten { name: log.name } }
+      confirm_tail(log, newest.line_end, newest.tail)
+      break
+    }
+
+    // The scan can't end at the start of a file, since that checkpoint would go back to the oldest.
+    can_end = checkpoint.offset() > 0
+    stopped_early = can_end and batch_size is some(enough) and found.size >= enough
+    if stopped_early { break }
+
+    match rest_of(log, checkpoint.offset()) {
+      :nothing => {}
+      :torn => {
+        found.push(FileFinding {
+          file: log.name,
+          finding: :unreadable(checkpoint.line_count() + 1),
+        })
+      }
+      // It's still being written, so it isn't left yet.
+      :lines(_) => if can_end { break } else { continue }
+    }
+
+    checkpoint.rewind()
+    at += 1
   }
+
+  RotatedReport { findings: found, checkpoint, stopped_early }
+}
+
+// Goes to the start of a file, with the same history and current values.
+fn Checkpoint.rewind(edit self) {
+  @progress.rewind()
+  (@tail_checksum, @file) = (crc.crc32(0, []), none)
 }
 
 type LogFile { file: read io.File, identity: FileIdentity }
@@ -86,4 +128,36 @@ fn find_place(logs: [LogFile], from: Checkpoint) -> Size {
 fn Checkpoint.is_matched_by(self, log: io.File) -> Bool {
   tail = read_tail(log, @offset()) catch LogRewritten(_) { return false }
   crc.crc32(0, tail) == @tail_checksum
+}
+
+// The newest file that has a complete line, with the end of one, and the bytes just before that.
+data Goal { position: Size, line_end: Size, tail: List<u8> }
+
+// Returns none if no file after the place has a complete line.
+fn find_goal(logs: [LogFile], place: Size) -> Goal? {
+  for position in reverse place + 1..logs.size {
+    log = logs[position].file
+    if rest_of(log, 0) is :lines(line_end) {
+      return Goal { position, line_end, tail: read_tail(log, line_end) }
+    }
+  }
+
+  none
+}
+
+// What a file has after an offset. If that includes complete lines, `end` is where one of them
+// ends.
+type Rest = nothing | torn | lines(end: Size)
+
+fn rest_of(log: io.File, offset: Size) -> Rest {
+  size = log.size()
+  var at = offset
+  while at < size {
+    bytes = read_up_to(log, at, min(chunk_size, size - at))
+    if bytes.is_empty() { break }
+    if bytes.find_last('\n') is some(last) { return :lines(at + last + 1) }
+    at += bytes.size
+  }
+
+  if at > offset { :torn } else { :nothing }
 }

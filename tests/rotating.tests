@@ -39,6 +39,10 @@ fn scan(from: Checkpoint = Checkpoint(), batch_size: BatchSize? = none) -> Rotat
 
 fn RotatedReport.shown(self) -> List<Text> { @findings.map(finding => "{finding}") }
 
+fn RotatedReport.reloaded(self) -> Checkpoint {
+  json.decode_saved<Checkpoint>(json.encode(@checkpoint))
+}
+
 // The version before rotations saved this, after `tls=1.2` and `tls=1.3`.
 fn earlier_checkpoint() -> Checkpoint {
   json.decode_saved<Checkpoint>(
@@ -104,4 +108,121 @@ test "a file that can't be read isn't taken for one that doesn't fit" {
   from = each(scan().checkpoint, earlier_checkpoint())
   Disk.read_at.answer_next(:failed(:other))
   expect scan(from) fails io.Error { .. }
+}
+
+test "history and current values carry over a rotation" {
+  add("tls=1.2\ntls=1.3\n")
+  first = scan()
+  add("workers=0\n")
+  rotate()
+  add("tls=1.3\ntls=1.2\n")
+  second = scan(first.reloaded())
+  expect second.shown()
+    == [`log.1 line 3: workers = "0" was rejected`, `log line 2: tls = "1.2" was repeated`]
+  expect second.checkpoint.offset() == 16 and second.checkpoint.line_count() == 2
+  expect scan(second.reloaded()).findings.is_empty()
+}
+
+test "a scan follows several rotations, from any checkpoint and in any batches" {
+  add("mode=a\n")
+  var from = each(scan().reloaded(), Checkpoint()), shown = List<Text>()
+  add("mode=b\n")
+  rotate()
+  add("mode=debug\n")
+  rotate()
+  rotate()
+  add("mode=a\n")
+
+  batch_size: BatchSize? = each(none, some(1))
+  loop {
+    report = scan(from, batch_size)
+    expect report.findings.size == if batch_size is none { 2 } else { 1 }
+    shown.append(report.shown())
+    from = report.reloaded()
+    if not report.stopped_early { break }
+  }
+
+  expect shown
+    == [`log.2 line 1: mode = "debug" was rejected`, `log line 1: mode = "a" was repeated`]
+}
+
+test "a file is left only once a newer one has a complete line, and is never joined to it" {
+  add("tls=1.3\ntls=1.")
+  rotate()
+  first = scan()
+  expect first.findings.is_empty()
+
+  add("0\nmode=de", "log.1")
+  second = scan(first.reloaded())
+  expect second.shown() == [`log.1 line 2: tls = "1.0" was rejected`]
+
+  add("bug")
+  third = scan(second.reloaded())
+  expect third.findings.is_empty()
+
+  add("\n")
+  fourth = scan(third.reloaded())
+  expect fourth.shown() == [
+    "log.1 line 3: not a readable key=value record",
+    "log line 1: not a readable key=value record",
+  ]
+
+  expect scan(fourth.reloaded()).findings.is_empty()
+}
+
+test "either kind of scan resumes from the other's checkpoint" {
+  add("tls=1.0\n")
+  first = keywatch.scan(io.open("log"), Checkpoint(), watched, accepts)
+  rotate()
+  add("tls=1.0\n")
+  if each(true, false) { file_details.make_hard_link("log.1", "log.2") }
+  second = scan(first.checkpoint)
+  expect second.shown() == [`log line 1: tls = "1.0" was rejected`]
+  expect scan(second.reloaded()).findings.is_empty()
+
+  add("tls=1.2\ntls=1.3\ntls=1.2\n")
+  third = keywatch.scan(io.open("log"), second.reloaded(), watched, accepts)
+  expect third.findings.map(finding => "{finding}") == [`line 4: tls = "1.2" was repeated`]
+}
+
+test "after a copy and truncate, a scan resumes in the copy" {
+  add("tls=1.2\ntls=1.3\n")
+  from = scan().reloaded()
+  add("mode=debug\n")
+  add(io.read_text("log"), "log.1")
+  Fs.write_file("log", "tls=1.2\n")
+  expect scan(from).shown()
+    == [`log.1 line 3: mode = "debug" was rejected`, `log line 1: tls = "1.2" was repeated`]
+}
+
+test "an earlier version's checkpoint resumes in the only file that fits" {
+  add("mode=debug\n", "log.2")
+  add("tls=1.2\ntls=1.3\nworkers=0\n", "log.1")
+  add("tls=1.2\n")
+  expect scan(earlier_checkpoint()).shown()
+    == [`log.1 line 3: workers = "0" was rejected`, `log line 1: tls = "1.2" was repeated`]
+}
+
+test "a batch counts findings across files" {
+  for _ in 0..4 {
+    if io.exists("log") { rotate() }
+    add("oops\n")
+  }
+
+  report = scan(batch_size: 3)
+  expect report.stopped_early
+  expect report.findings.map(found => found.file) == ["log.3", "log.2", "log.1"]
+}
+
+test "a batch that's filled by a torn line goes on to a newer file's first line" {
+  add("tls=1.2\ntls=", "log.2")
+  add("x".repeat(each(1, 200_000)), "log.1")
+  add("other={"x".repeat(each(1, 200_000))}\n")
+  report = scan(batch_size: 1)
+  expect report.shown() == [
+    "log.2 line 2: not a readable key=value record",
+    "log.1 line 1: not a readable key=value record",
+  ]
+
+  expect report.checkpoint.line_count() == 1 and scan(report.reloaded()).findings.is_empty()
 }
