@@ -105,6 +105,8 @@ pub fn Progress.forget_unwatched(edit self, watched: Watchlist) {
 // Goes to the start of another file of the same log.
 pub fn Progress.rewind(edit self) { (@offset, @line_count) = (0, 0) }
 
+pub fn Progress.forget_current(edit self) { @current = Map() }
+
 // Always ask the registry through this, since a claim can only count a named function's calls.
 pub fn ask<E>(
   key: Str,

@@ -11,7 +11,7 @@ pub NoFiles is Shown {
   fn text(self) -> Text { "there are no log files to scan" }
 }
 
-// None of the files fits the checkpoint, so records may have been missed.
+// None of the files fits the checkpoint, so records may have been missed. See `accept_gap`.
 pub data PlaceLost {}
 
 pub PlaceLost is Shown {
@@ -85,6 +85,16 @@ pub fn scan_rotated<E>(
   }
 
   RotatedReport { findings: found, checkpoint, stopped_early }
+}
+
+// Returns the checkpoint to go on from after `PlaceLost`. It keeps the history, and starts at the
+// oldest file, so the files that were examined before the gap are examined again.
+pub fn Checkpoint.accept_gap(take self) -> Checkpoint {
+  @rewind()
+
+  // Any key may have changed in the gap.
+  @progress.forget_current()
+  self
 }
 
 // Goes to the start of a file, with the same history and current values.

@@ -226,3 +226,28 @@ test "a batch that's filled by a torn line goes on to a newer file's first line"
 
   expect report.checkpoint.line_count() == 1 and scan(report.reloaded()).findings.is_empty()
 }
+
+test "accepting a gap keeps the history, and forgets the current values" {
+  add("tls=1.2\ntls=1.3\n")
+  from = scan().reloaded()
+  rotate()
+  io.remove("log.1")
+  add("tls=1.3\n")
+  expect scan(from) fails PlaceLost {}
+
+  accepted = from.accept_gap()
+  expect accepted.offset() == 0 and accepted.line_count() == 0
+  report = scan(json.decode_saved<Checkpoint>(json.encode(accepted)))
+  expect report.shown() == [`log line 1: tls = "1.3" was repeated`]
+  expect scan(report.reloaded()).findings.is_empty()
+}
+
+test "after a gap, the older files are examined again" {
+  add("tls=1.2\n")
+  rotate()
+  add("tls=1.3\n")
+  from = scan().reloaded()
+  Fs.write_file("log", "")
+  expect scan(from) fails PlaceLost {}
+  expect scan(from.accept_gap()).shown() == [`log.1 line 1: tls = "1.2" was repeated`]
+}
