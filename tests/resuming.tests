@@ -3,7 +3,7 @@
 
 import io
 import json
-import keywatch { Alert, Checkpoint, Finding, Watchlist }
+import keywatch { Alert, BatchSize, Checkpoint, Finding, Watchlist }
 import system { FakeDisk }
 
 with Fs, Disk, FileInfo, FileControl = FakeDisk.new(), Registry = FakeRegistry {}
@@ -188,4 +188,133 @@ test "a scan that's retried after a disk error loses nothing and repeats nothing
 
   found.append(run(saved).0)
   expect found == expected_findings(entries)
+}
+
+// What the writer has put in one of a rotated log's files. A torn line follows the entries.
+data Part { entries: List<Entry> = [], is_torn: Bool = false }
+
+// The entries of one log with the same lines, and the file and line that each of them is at. A torn
+// line only counts once a newer file has a complete one.
+fn as_one_log(parts: [Part]) -> (List<Entry>, List<(Int, Size)>) {
+  var entries = List<Entry>(), places = List<(Int, Size)>()
+  for position, part in parts {
+    is_left = parts[position + 1..].any(newer => not newer.entries.is_empty())
+    for index, entry in part.entries + if part.is_torn and is_left { [Entry.garbage] } else { [] } {
+      entries.push(entry)
+      places.push((position, index + 1))
+    }
+  }
+
+  (entries, places)
+}
+
+fn expected_across(parts: [Part]) -> List<(Int, Finding)> {
+  (entries, places) = as_one_log(parts)
+  expected_findings(entries).map(finding => match finding {
+    :alert(alert) => {
+      (position, line_number) = places[alert.line_number - 1]
+      (position, Finding.alert(Alert { ..alert, line_number }))
+    }
+    :unreadable(number) => (places[number - 1].0, Finding.unreadable(places[number - 1].1))
+  })
+}
+
+// A rotated log and its monitor. The file that's being written is logs/0, and the one before
+// logs/1.
+type Rotating { parts: List<Part>, saved: Text, found: List<(Int, Finding)> = [] }
+
+fn Rotating.new() -> Rotating {
+  Fs.write_file("logs/0", "")
+  Rotating { parts: [Part {}], saved: json.encode(Checkpoint()) }
+}
+
+// Returns whether the batch stopped early.
+fn Rotating.scan(edit self, batch_size: BatchSize?) -> Bool {
+  files = List.filled_by(@parts.size, at => io.open("logs/{@parts.size - 1 - at}"))
+  from = json.decode_saved<Checkpoint>(@saved)
+  watched = Watchlist(["mode", "level"])
+  report = keywatch.scan_rotated(files, from, watched, Registry.accepts, batch_size)
+  for found in report.findings {
+    position = files.find_where(file => file.name == found.file) else panic("it names a given file")
+    @found.push((position, found.finding))
+  }
+
+  @saved = json.encode(report.checkpoint)
+  report.stopped_early
+}
+
+fn Rotating.rotate(edit self, by_copying: Bool) {
+  for age in reverse 1..@parts.size { io.rename("logs/{age}", "logs/{age + 1}") }
+  if by_copying {
+    Fs.write_file("logs/1", io.read("logs/0"))
+  } else {
+    io.rename("logs/0", "logs/1")
+  }
+
+  Fs.write_file("logs/0", "")
+  @parts.push(Part {})
+}
+
+type SmallBatch = Int where 1 <= it <= 3
+
+type Step =
+  | write(Entry)
+  | write_around_scan(Entry)
+  | rotate
+  | tear_and_rotate
+  | scan(batch_size: SmallBatch?)
+
+type Steps = List<Step> where it.size <= 30
+
+test "scans across any rotations find what the model does in one log" (
+  steps: Steps,
+  by_copying: Bool,
+) {
+  var log = Rotating()
+  for step in steps + [Step.scan(none)] {
+    newest = log.parts.size - 1
+
+    // A copy is only known by its bytes, so each of those files is indented by a different amount.
+    indent =
+      " ".repeat(if by_copying and log.parts[newest].entries.is_empty() { newest } else { 0 })
+    match step {
+      :write(entry) | :write_around_scan(entry) => {
+        io.open_to_write("logs/0").add(indent + entry.line().trim_suffix("\n"))
+        if step is :write_around_scan(_) { _ = log.scan(none) }
+        io.open_to_write("logs/0").add("\n")
+        log.parts[newest].entries.push(entry)
+      }
+      :rotate => log.rotate(by_copying)
+      :tear_and_rotate => {
+        io.open_to_write("logs/0").add(indent + "mode=ba")
+        log.parts[newest].is_torn = true
+        log.rotate(by_copying)
+      }
+      :scan(batch_size) => {
+        stopped_early = log.scan(batch_size.map(size => BatchSize(size)))
+        expected = expected_across(log.parts)
+        expect log.found
+          == if stopped_early { expected.first_items(log.found.size) } else { expected }
+      }
+    }
+  }
+
+  expect Registry.questions == expected_questions(as_one_log(log.parts).0)
+}
+
+test "a scan across rotations that's retried after a disk error loses nothing and repeats nothing" {
+  var log = Rotating()
+  for index, is_torn in [true, false, true] {
+    if index > 0 { log.rotate(by_copying: false) }
+    Fs.write_file("logs/0", "mode=bad\nmode=on\n" + if is_torn { "mode=" } else { "" })
+    log.parts[index] = Part { entries: [:record(:mode, :bad), :record(:mode, :on)], is_torn }
+  }
+
+  simulate(
+    () => for _ in 0..4 {
+      _ = log.scan(1) catch io.Error(_) { continue }
+    }
+  )
+  _ = log.scan(none)
+  expect log.found == expected_across(log.parts)
 }
