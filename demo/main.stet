@@ -4,15 +4,23 @@
 import cli
 import io
 import json
-import keywatch { Checkpoint, Watchlist }
+import keywatch { Checkpoint, PlaceLost, Watchlist }
+import system
 
 // Prints an alert when tls, mode or workers takes an unexpected value, or goes back to an old one.
 data Options {
   log: cli.File,         // the log, with a key=value record on each line
   checkpoint: cli.File,  // where to keep the place between runs
+  rotated: Size?,        // follow the log across rotations, from LOG.N down to LOG.1 and then LOG
+  accept_gap: Bool,      // if the place is lost, say so and go on
+} where rotated is not none or not accept_gap, "--accept-gap needs --rotated"
+
+Options is cli.Cli {
+  log as "LOG", checkpoint as "CHECKPOINT", rotated as "--rotated N"
 }
 
-Options is cli.Cli { log as "LOG", checkpoint as "CHECKPOINT" }
+const watched = Watchlist(["tls", "mode", "workers"]) catch _ { panic("these are valid keys") }
+const batch_size = 100_000
 
 // The registry.
 fn is_expected(key: Str, value: Str) -> Bool {
@@ -37,6 +45,12 @@ fn load_checkpoint(path: Path) -> Checkpoint {
   }
 }
 
+// The findings go out first, so a crash here can repeat an alert, but can't lose one.
+fn deliver<T: Shown>(findings: [T], reached: Checkpoint, path: Path) {
+  io.write_stdout(findings.map(finding => "{finding}\n").join(""))
+  io.save_private(path, json.encode(reached))
+}
+
 fn check_log(log: Path, checkpoint: Path) {
   // It doesn't stop while there's a backlog.
   claim if succeeds {
@@ -46,22 +60,79 @@ fn check_log(log: Path, checkpoint: Path) {
   // Runs that overlapped would start from the same checkpoint, and both raise its alerts.
   _lock = io.lock("{checkpoint}.lock")
 
-  watched = Watchlist(["tls", "mode", "workers"])
   file = io.open(log)
   var from = load_checkpoint(checkpoint)
   loop {
-    report = keywatch.scan(file, from, watched, is_expected, batch_size: 100_000)
-
-    // The findings go out first, so a crash here can repeat an alert, but can't lose one.
-    io.write_stdout(report.findings.map(finding => "{finding}\n").join(""))
-    io.save_private(checkpoint, json.encode(report.checkpoint))
+    report = keywatch.scan(file, from, watched, is_expected, batch_size)
+    deliver(report.findings, report.checkpoint, checkpoint)
     if not report.stopped_early { return }
     from = report.checkpoint
   }
 }
 
+// Returns the files that exist, oldest first. They're opened newest first, which is the way that a
+// rotation moves them, so one may be opened twice, but none can slip past.
+fn open_rotated(log: Path, count: Size) -> List<io.File> {
+  var files = List<io.File>()
+  for age in 0..=count {
+    // As a plain Path, log.1 would be shown as ./log.1, and couldn't be a link to another folder.
+    path = if age == 0 { log } else { system.any_path("{log.display()}.{age}") }
+    file = io.open(path) catch io.Error { reason: :missing, .. } { continue }
+    files.push(file)
+  }
+
+  files.reverse()
+  files
+}
+
+fn check_rotated_log(log: Path, count: Size, accepts_gap: Bool, checkpoint: Path) {
+  claim if succeeds {
+    last keywatch.scan_rotated returned report and not report.stopped_early
+  }
+
+  claim before Checkpoint.accept_gap(_) { accepts_gap }
+
+  _lock = io.lock("{checkpoint}.lock")
+
+  var from = load_checkpoint(checkpoint)
+  var files = open_rotated(log, count), earlier_files: List<io.File>? = none
+  loop {
+    report = keywatch.scan_rotated(
+      files,
+      copy from,
+      watched,
+      is_expected,
+      batch_size,
+    ) catch PlaceLost(lost) {
+      if earlier_files.take() is some(still_open) {
+        // The last batch's file may have been rotated past LOG.N since then.
+        files = still_open
+      } else if accepts_gap {
+        io.write_stdout("records may have been missed\n")
+        from = from.accept_gap()
+      } else {
+        fail lost
+      }
+
+      continue
+    }
+
+    deliver(report.findings, report.checkpoint, checkpoint)
+    if not report.stopped_early { return }
+    from = report.checkpoint
+
+    // A copy and truncate may have made a new file meanwhile.
+    earlier_files = replace(edit files, open_rotated(log, count))
+  }
+}
+
 fn main() -> u8 {
   options = cli.read<Options>("demo") catch e { return cli.report(e) }
-  check_log(options.log.path(), options.checkpoint.path())
+  (log, checkpoint) = (options.log.path(), options.checkpoint.path())
+  match options.rotated {
+    some(count) => check_rotated_log(log, count, options.accept_gap, checkpoint)
+    none => check_log(log, checkpoint)
+  }
+
   0
 }
