@@ -39,15 +39,42 @@ pub fn scan_rotated<E>(
   batch_size: BatchSize? = none,
 ) -> RotatedReport fails E | io.Error | LogRewritten | NoFiles | PlaceLost | PlaceAmbiguous
     uses files.read {
+  claim never uses files except [files.read]
+  claim (fails NoFiles(_)) == files.is_empty()
+
+  // It never passes a lost place.
+  claim every contents: List<List<u8>> {
+    if succeeds and all_hold(files, contents) and (old from).offset() > 0 {
+      any at in 0..files.size { (old from).fits(contents[at]) }
+    }
+  } except [accepts]
+
   if files.is_empty() { fail NoFiles {} }
   logs = distinct_logs(files)
-  place = find_place(logs, from)
+  scan_from(logs[find_place(logs, from)..], from, watched, accepts, batch_size)
+}
+
+// Whether every read of each file has agreed with the contents at its position.
+spec fn all_hold(files: [io.File], contents: [List<u8>]) -> Bool {
+  contents.size == files.size
+    and every at in 0..files.size { io.holds(files[at].name, contents[at]) }
+}
+
+// Resumes in the first of these files, and goes on through the newer ones.
+fn scan_from<E>(
+  logs: [LogFile],
+  take from: Checkpoint,
+  watched: Watchlist,
+  accepts: readonly fn(key: Str, value: Str) -> Bool fails E,
+  batch_size: BatchSize?,
+) -> RotatedReport fails E | io.Error | LogRewritten {
+  require not logs.is_empty()
 
   // This comes before any older file's size is taken. A writer that has moved on has finished with
   // the old file, so its last records can't slip in between.
-  goal = find_goal(logs, place)
+  goal = find_goal(logs)
 
-  var at = place, checkpoint = take from, found = List<FileFinding>(), stopped_early = false
+  var at = 0, checkpoint = take from, found = List<FileFinding>(), stopped_early = false
   loop {
     log = logs[at].file
     room = batch_size.map(enough => BatchSize(max(enough - found.size, 1)))
@@ -90,6 +117,13 @@ pub fn scan_rotated<E>(
 // Returns the checkpoint to go on from after `PlaceLost`. It keeps the history, and starts at the
 // oldest file, so the files that were examined before the gap are examined again.
 pub fn Checkpoint.accept_gap(take self) -> Checkpoint {
+  claim result.offset() == 0 and result.line_count() == 0
+  claim every contents: List<u8> { result.fits(contents) }
+  claim every key: Text, value: Text {
+    result.progress.remembers(key, value) == (old self).progress.remembers(key, value)
+      and result.progress.current_value(key) is none
+  }
+
   @rewind()
 
   // Any key may have changed in the gap.
@@ -107,8 +141,23 @@ type LogFile { file: read io.File, identity: FileIdentity }
 
 // A file that's given twice keeps its first position.
 fn distinct_logs(files: [io.File]) -> List<LogFile> {
+  claim if succeeds { result.is_empty() == files.is_empty() }
+  claim if succeeds {
+    every log in result {
+      any at in 0..files.size { files[at].name == log.file.name }
+    }
+  }
+
+  claim if succeeds {
+    every i in 0..result.size {
+      every j in 0..i { result[i].identity != result[j].identity }
+    }
+  }
+
   var logs = List<LogFile>(), seen = Set<FileIdentity>()
   for file in files {
+    invariant every log in logs { seen.has(log.identity) }
+
     identity = identify(file)
     if seen.add(identity) { logs.push(LogFile { file, identity }) }
   }
@@ -118,6 +167,41 @@ fn distinct_logs(files: [io.File]) -> List<LogFile> {
 
 // Returns the position of the file to resume in.
 fn find_place(logs: [LogFile], from: Checkpoint) -> Size {
+  require not logs.is_empty()
+  claim if succeeds { result < logs.size }
+  claim if from.offset() == 0 { succeeds and result == 0 }
+
+  // It resumes in a file that fits, and passes over another only for the remembered one.
+  claim every at in 0..logs.size {
+    every contents: List<u8> {
+      if succeeds and from.offset() > 0 and io.holds(logs[at].file.name, contents) {
+        if at == result {
+          from.fits(contents)
+        } else {
+          not from.fits(contents) or logs[result].identity == from.file
+        }
+      }
+    }
+  }
+
+  // The place is lost only if no file fits.
+  claim every at in 0..logs.size {
+    every contents: List<u8> {
+      if fails PlaceLost(_) and io.holds(logs[at].file.name, contents) { not from.fits(contents) }
+    }
+  }
+
+  // It's in doubt only if several fit, and the remembered one isn't among them.
+  claim if fails PlaceAmbiguous(doubt) { doubt.names.size > 1 }
+  claim every at in 0..logs.size {
+    every contents: List<u8> {
+      if fails PlaceAmbiguous(doubt) and io.holds(logs[at].file.name, contents) {
+        from.fits(contents) == doubt.names.has(logs[at].file.name)
+          and not (from.fits(contents) and logs.find_where(log => log.identity == from.file) == at)
+      }
+    }
+  }
+
   if from.offset() == 0 { return 0 }
 
   remembered = logs.find_where(log => log.identity == from.file)
@@ -125,6 +209,13 @@ fn find_place(logs: [LogFile], from: Checkpoint) -> Size {
 
   var fitting = List<Size>()
   for at, log in logs {
+    invariant every found in fitting { found < at }
+    invariant every done in 0..at {
+      every contents: List<u8> {
+        if io.holds(logs[done].file.name, contents) { fitting.has(done) == from.fits(contents) }
+      }
+    }
+
     if from.is_matched_by(log.file) { fitting.push(at) }
   }
 
@@ -136,6 +227,10 @@ fn find_place(logs: [LogFile], from: Checkpoint) -> Size {
 }
 
 fn Checkpoint.is_matched_by(self, log: io.File) -> Bool {
+  claim every contents: List<u8> {
+    if succeeds and io.holds(log.name, contents) { result == @fits(contents) }
+  }
+
   tail = read_tail(log, @offset()) catch LogRewritten(_) { return false }
   crc.crc32(0, tail) == @tail_checksum
 }
@@ -143,9 +238,9 @@ fn Checkpoint.is_matched_by(self, log: io.File) -> Bool {
 // The newest file that has a complete line, with the end of one, and the bytes just before that.
 data Goal { position: Size, line_end: Size, tail: List<u8> }
 
-// Returns none if no file after the place has a complete line.
-fn find_goal(logs: [LogFile], place: Size) -> Goal? {
-  for position in reverse place + 1..logs.size {
+// Returns none if no file after the first has a complete line.
+fn find_goal(logs: [LogFile]) -> Goal? {
+  for position in reverse 1..logs.size {
     log = logs[position].file
     if rest_of(log, 0) is :lines(line_end) {
       return Goal { position, line_end, tail: read_tail(log, line_end) }
