@@ -12,7 +12,11 @@ import ./findings
 import ./progress { Progress, ask }
 import ./records
 import ./rules { events_of, has_tail, is_scan, keeps_unwatched, records_between, tail_of }
+import ./rotation_rules {
+  Part, has_reached, in_file, is_caught_up, is_scan_across, named_events, torn_notice,
+}
 import ./lemmas
+import ./rotation_lemmas
 
 pub type Watchlist = records.Watchlist
 pub type InvalidKey = records.InvalidKey
@@ -84,6 +88,7 @@ pub fn scan<E>(
 
   claim never uses files except [files.read]
   claim if succeeds { result.checkpoint.offset() >= origin.offset }
+  claim if succeeds and result.checkpoint.offset() == origin.offset { result.findings.is_empty() }
 
   // It reports what's due for the lines that it passes, and leaves none behind unless it says so.
   // The exception lets a registry read files of its own.
@@ -176,6 +181,7 @@ pub fn scan<E>(
   while progress.offset < size {
     invariant not stopped_early and wanted >= 1 and progress.offset >= origin.offset
     invariant progress.line_count <= progress.offset
+    invariant progress.offset > origin.offset or found.is_empty()
     invariant keeps_unwatched(origin, watched, progress)
     invariant if batch_size is some(enough) { found.size < enough + 2 * chunk_size }
     invariant every contents: List<u8> {

@@ -3,8 +3,8 @@
 import ./progress { Progress }
 import ./records { Watchlist }
 import ./rules {
-  Event, complete_lines, current_after, due, due_for_line, has_absorbed, is_end_of_complete_lines,
-  is_scan, record_count, records_between, was_held,
+  Event, complete_lines, current_after, due, due_for_line, has_absorbed, has_values,
+  is_end_of_complete_lines, is_scan, record_count, records_between, was_held,
 }
 
 pub proof fn lines_before_last_feed(bytes: [u8], end: Int) {
@@ -26,28 +26,28 @@ pub proof fn few_lines(bytes: [u8], limit: Int) {
   claim complete_lines(bytes).size <= limit
 }
 
-proof fn held_joins(
+pub proof fn held_joins(
   start: Progress,
   middle: Progress,
   first: [List<u8>],
   second: [List<u8>],
   watched: Watchlist,
 ) {
-  require has_absorbed(start, first, watched, middle)
+  require has_values(start, first, watched, middle)
   claim every key: Text, value: Text {
     was_held(start, first + second, watched, key, value)
       == was_held(middle, second, watched, key, value)
   }
 }
 
-proof fn current_joins(
+pub proof fn current_joins(
   start: Progress,
   middle: Progress,
   first: [List<u8>],
   second: [List<u8>],
   watched: Watchlist,
 ) {
-  require has_absorbed(start, first, watched, middle)
+  require has_values(start, first, watched, middle)
   decreases second.size
   claim every key: Text {
     if watched.includes(key) {

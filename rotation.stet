@@ -60,6 +60,13 @@ spec fn all_hold(files: [io.File], contents: [List<u8>]) -> Bool {
     and every at in 0..files.size { io.holds(files[at].name, contents[at]) }
 }
 
+// The same, for the files from the place on.
+spec fn are_parts(logs: [LogFile], parts: [Part]) -> Bool {
+  parts.size == logs.size and every at in 0..logs.size {
+    parts[at].name == logs[at].file.name and io.holds(logs[at].file.name, parts[at].contents)
+  }
+}
+
 // Resumes in the first of these files, and goes on through the newer ones.
 fn scan_from<E>(
   logs: [LogFile],
@@ -68,7 +75,44 @@ fn scan_from<E>(
   accepts: readonly fn(key: Str, value: Str) -> Bool fails E,
   batch_size: BatchSize?,
 ) -> RotatedReport fails E | io.Error | LogRewritten {
+  spec origin = old from.progress
+
   require not logs.is_empty()
+
+  // It reports what's due for the lines that it passes, and leaves none behind unless it says so.
+  // It only ends in a newer file after one of its lines, and the next checkpoint fits that file.
+  claim every parts: List<Part> {
+    if succeeds and are_parts(logs, parts) {
+      any last in 0..parts.size {
+        is_scan_across(
+          parts,
+          last,
+          origin,
+          result.checkpoint.progress,
+          named_events(result.findings),
+          watched,
+          accepts,
+        )
+          and (last == 0 or result.checkpoint.offset() > 0)
+          and result.checkpoint.fits(parts[last].contents)
+          and (result.stopped_early or is_caught_up(parts, last, result.checkpoint.offset()))
+      }
+    }
+  } except [accepts]
+
+  // Files that stay as they are aren't refused, if the first one fits.
+  claim every parts: List<Part> {
+    if fails LogRewritten(_) and are_parts(logs, parts) { not (old from).fits(parts[0].contents) }
+  } except [accepts]
+
+  claim if succeeds and result.stopped_early {
+    batch_size is some(enough) and result.findings.size >= enough
+  }
+
+  // A batch can be overfilled by its last read, and by a torn line from each file.
+  claim if succeeds and batch_size is some(enough) {
+    result.findings.size < enough + 2 * 65_536 + logs.size
+  }
 
   // This comes before any older file's size is taken. A writer that has moved on has finished with
   // the old file, so its last records can't slip in between.
@@ -76,11 +120,47 @@ fn scan_from<E>(
 
   var at = 0, checkpoint = take from, found = List<FileFinding>(), stopped_early = false
   loop {
+    invariant 0 <= at <= if goal is some(newest) { newest.position } else { 0 }
+    invariant at == 0 or checkpoint.offset() == 0
+    invariant every parts: List<Part> {
+      if are_parts(logs, parts) and (old from).fits(parts[0].contents) {
+        checkpoint.fits(parts[at].contents)
+      }
+    }
+
+    invariant if batch_size is some(enough) { found.size < enough + at }
+    invariant every parts: List<Part> {
+      if are_parts(logs, parts) { is_goal(parts, goal) }
+    }
+
+    invariant every parts: List<Part> {
+      if are_parts(logs, parts) {
+        has_reached(parts, at, origin, checkpoint.progress, named_events(found), watched, accepts)
+      }
+    }
+
     log = logs[at].file
     room = batch_size.map(enough => BatchSize(max(enough - found.size, 1)))
+    spec before = checkpoint.progress
+    spec reported = named_events(found)
     report = scan(log, checkpoint, watched, accepts, room)
-    for finding in take report.findings { found.push(FileFinding { file: log.name, finding }) }
+    spec added = events_of(report.findings)
+    found.append(report.findings.map(finding => FileFinding { file: log.name, finding }))
     (checkpoint, stopped_early) = (take report.checkpoint, report.stopped_early)
+    spec after = checkpoint.progress
+    spec events = named_events(found)
+    prove events == reported + in_file(log.name, added)
+    prove every parts: List<Part> {
+      if are_parts(logs, parts) {
+        is_scan_across(parts, at, origin, after, events, watched, accepts)
+      }
+    } by {
+      if are_parts(logs, parts) {
+        rotation_lemmas.scan_extends(
+          parts, at, origin, before, after, reported, added, watched, accepts,
+        )
+      }
+    }
 
     newest = goal else break
     if at == newest.position {
@@ -108,7 +188,38 @@ fn scan_from<E>(
     }
 
     checkpoint.rewind()
+    prove every parts: List<Part> {
+      if are_parts(logs, parts) {
+        has_reached(
+          parts,
+          at + 1,
+          origin,
+          checkpoint.progress,
+          named_events(found),
+          watched,
+          accepts,
+        )
+      }
+    } by {
+      if are_parts(logs, parts) {
+        prove not parts[at].contents[after.offset..].has('\n')
+        prove named_events(found) == events + torn_notice(parts[at], after.offset, after.line_count)
+        rotation_lemmas.leaving_reaches_next(
+          parts, at, origin, after, checkpoint.progress, events, watched, accepts,
+        )
+      }
+    }
+
     at += 1
+  }
+
+  prove at == 0 or checkpoint.offset() > 0
+  prove every parts: List<Part> {
+    if are_parts(logs, parts) {
+      is_scan_across(parts, at, origin, checkpoint.progress, named_events(found), watched, accepts)
+        and checkpoint.fits(parts[at].contents)
+        and (stopped_early or is_caught_up(parts, at, checkpoint.offset()))
+    }
   }
 
   RotatedReport { findings: found, checkpoint, stopped_early }
@@ -238,11 +349,41 @@ fn Checkpoint.is_matched_by(self, log: io.File) -> Bool {
 // The newest file that has a complete line, with the end of one, and the bytes just before that.
 data Goal { position: Size, line_end: Size, tail: List<u8> }
 
+spec fn is_goal(parts: [Part], goal: Goal?) -> Bool {
+  last = if goal is some(newest) { newest.position } else { 0 }
+  last < parts.size
+    and (if goal is some(newest) {
+      parts[last].contents.has('\n')
+        and newest.line_end <= parts[last].contents.size
+        and newest.tail == tail_of(parts[last].contents, newest.line_end)
+    })
+    and every newer in last + 1..parts.size { not parts[newer].contents.has('\n') }
+}
+
 // Returns none if no file after the first has a complete line.
 fn find_goal(logs: [LogFile]) -> Goal? {
+  require not logs.is_empty()
+  claim if succeeds and result is some(goal) { 1 <= goal.position < logs.size }
+  claim every parts: List<Part> {
+    if are_parts(logs, parts) { fails io.Error(_) or (succeeds and is_goal(parts, result)) }
+  }
+
   for position in reverse 1..logs.size {
+    invariant every parts: List<Part> {
+      if are_parts(logs, parts) {
+        every newer in position..parts.size { not parts[newer].contents.has('\n') }
+      }
+    }
+
     log = logs[position].file
-    if rest_of(log, 0) is :lines(line_end) {
+    rest = rest_of(log, 0)
+    prove every parts: List<Part> {
+      if are_parts(logs, parts) { (rest is :lines(_)) == parts[position].contents.has('\n') }
+    } by {
+      if are_parts(logs, parts) { prove io.holds(log.name, parts[position].contents) }
+    }
+
+    if rest is :lines(line_end) {
       return Goal { position, line_end, tail: read_tail(log, line_end) }
     }
   }
@@ -255,9 +396,23 @@ fn find_goal(logs: [LogFile]) -> Goal? {
 type Rest = nothing | torn | lines(end: Size)
 
 fn rest_of(log: io.File, offset: Size) -> Rest {
+  claim if succeeds and result is :torn { offset < Size.largest() }
+  claim every contents: List<u8> {
+    if succeeds and io.holds(log.name, contents) and offset <= contents.size {
+      (result is :lines(_)) == contents[offset..].has('\n')
+        and (result is :nothing) == (offset == contents.size)
+        and (if result is :lines(end) { end <= contents.size })
+    }
+  }
+
   size = log.size()
   var at = offset
   while at < size {
+    invariant offset <= at <= max(offset, size)
+    invariant every contents: List<u8> {
+      if io.holds(log.name, contents) and offset <= size { not contents[offset..at].has('\n') }
+    }
+
     bytes = read_up_to(log, at, min(chunk_size, size - at))
     if bytes.is_empty() { break }
     if bytes.find_last('\n') is some(last) { return :lines(at + last + 1) }

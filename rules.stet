@@ -107,18 +107,27 @@ pub spec fn records_between(contents: [u8], start: Int, end: Int, watched: Watch
   record_count(complete_lines(contents[start..end]), watched)
 }
 
-// Whether `after` has counted these lines since `before`, remembers their values and no others, and
-// has the right current value for each watched key.
+// Whether `after` has counted these lines since `before`, and has their values.
 pub spec fn has_absorbed(
   before: Progress,
   lines: [List<u8>],
   watched: Watchlist,
   after: Progress,
 ) -> Bool {
-  after.line_count == before.line_count + lines.size
-    and every key: Text, value: Text {
-      after.remembers(key, value) == was_held(before, lines, watched, key, value)
-    }
+  after.line_count == before.line_count + lines.size and has_values(before, lines, watched, after)
+}
+
+// Whether `after` remembers the values of `before` and of these lines, and no others, and has the
+// right current value for each watched key.
+pub spec fn has_values(
+  before: Progress,
+  lines: [List<u8>],
+  watched: Watchlist,
+  after: Progress,
+) -> Bool {
+  (every key: Text, value: Text {
+    after.remembers(key, value) == was_held(before, lines, watched, key, value)
+  })
     and every key: Text {
       if watched.includes(key) {
         after.current_value(key) == current_after(before, lines, watched, key)
