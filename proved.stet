@@ -3,10 +3,16 @@
 import crc
 import io
 import json
-import ./keywatch { BatchSize, Checkpoint, Report, Watchlist }
+import ./keywatch { BatchSize, Checkpoint, Report, RotatedReport, Watchlist }
 import ./progress { Progress }
 import ./records { is_watchable, meaning }
-import ./rules { Event, current_after, due, due_for_line, is_rejected, is_scan, tail_of }
+import ./rotation_rules {
+  NamedEvent, Part, at_line, due_after, due_before, first_count, first_offset, in_file,
+  is_scan_across, lines_before, lines_in, torn_notice,
+}
+import ./rules {
+  Event, complete_lines, current_after, due, due_for_line, is_rejected, is_scan, tail_of,
+}
 
 pub data NoAnswer {}
 
@@ -24,6 +30,24 @@ pub fn scan_with_any_registry(
 
   keywatch.scan(
     log,
+    from,
+    watched,
+    (key, value) => answers.get((key, value)) else fail NoAnswer {},
+    batch_size,
+  )
+}
+
+pub fn scan_rotated_with_any_registry(
+  files: [io.File],
+  from: Checkpoint,
+  watched: Watchlist,
+  answers: Map<(Text, Text), Bool>,
+  batch_size: BatchSize?,
+) -> RotatedReport {
+  claim never panics
+
+  keywatch.scan_rotated(
+    files,
     from,
     watched,
     (key, value) => answers.get((key, value)) else fail NoAnswer {},
@@ -262,5 +286,106 @@ proof fn stays_due(
 
   if at < lines.size - 1 {
     stays_due(start, lines[..lines.size - 1], at, event, watched, accepts)
+  }
+}
+
+// The alerts among these events, without their line numbers.
+spec fn alerts_in(events: [Event]) -> [Event] {
+  events.filter(event => event is not :unreadable(_)).map(event => at_line(event, 0))
+}
+
+spec fn unnamed(events: [NamedEvent]) -> [Event] { events.map(named => named.event) }
+
+// Rotation loses no history: the alerts are those that one log of the same complete lines gives.
+pub proof fn rotation_changes_no_alert(
+  parts: [Part],
+  last: Int,
+  start: Progress,
+  end: Progress,
+  events: [NamedEvent],
+  watched: Watchlist,
+  accepts: fn(Str, Str) -> Bool,
+) {
+  spec lines = complete_lines(parts[last].contents[first_offset(start, last)..end.offset])
+  spec earlier = lines_before(parts, last, start)
+
+  require is_scan_across(parts, last, start, end, events, watched, accepts)
+
+  claim alerts_in(unnamed(events)) == alerts_in(due(start, earlier + lines, watched, accepts))
+
+  count = first_count(start, last)
+  left_files_alert_as_one(parts, last, start, watched, accepts)
+  numbering_changes_no_alert(start, earlier, lines, count, watched, accepts)
+  alerts_add_up(
+    due_before(parts, last, start, watched, accepts),
+    parts[last].name,
+    due_after(start, earlier, lines, count, watched, accepts),
+  )
+}
+
+proof fn alerts_add_up(before: [NamedEvent], file: Text, added: [Event]) {
+  claim alerts_in(unnamed(before + in_file(file, added)))
+    == alerts_in(unnamed(before)) + alerts_in(added)
+
+  prove unnamed(before + in_file(file, added)) == unnamed(before) + added
+}
+
+proof fn renumbering_keeps_alerts(events: [Event], number: Int) {
+  decreases events.size
+  claim alerts_in(events.map(event => at_line(event, number))) == alerts_in(events)
+
+  if events.size > 0 { renumbering_keeps_alerts(events[..events.size - 1], number) }
+}
+
+proof fn numbering_changes_no_alert(
+  start: Progress,
+  earlier: [List<u8>],
+  lines: [List<u8>],
+  count: Int,
+  watched: Watchlist,
+  accepts: fn(Str, Str) -> Bool,
+) {
+  decreases lines.size
+  claim alerts_in(due(start, earlier + lines, watched, accepts))
+    == alerts_in(due(start, earlier, watched, accepts))
+      + alerts_in(due_after(start, earlier, lines, count, watched, accepts))
+
+  if lines.last() is some(last) {
+    others = lines[..lines.size - 1]
+    numbering_changes_no_alert(start, earlier, others, count, watched, accepts)
+    events = due_for_line(start, earlier + others, last, watched, accepts)
+    renumbering_keeps_alerts(events, count + lines.size)
+    prove due(start, earlier + lines, watched, accepts)
+      == due(start, earlier + others, watched, accepts) + events
+  }
+}
+
+proof fn left_files_alert_as_one(
+  parts: [Part],
+  at: Int,
+  start: Progress,
+  watched: Watchlist,
+  accepts: fn(Str, Str) -> Bool,
+) {
+  require 0 <= at <= parts.size
+  decreases at
+  claim alerts_in(unnamed(due_before(parts, at, start, watched, accepts)))
+    == alerts_in(due(start, lines_before(parts, at, start), watched, accepts))
+
+  if at > 0 {
+    left = at - 1
+    (earlier, lines) = (lines_before(parts, left, start), lines_in(parts, left, start))
+    count = first_count(start, left)
+    left_files_alert_as_one(parts, left, start, watched, accepts)
+    numbering_changes_no_alert(start, earlier, lines, count, watched, accepts)
+    alerts_add_up(
+      due_before(parts, left, start, watched, accepts),
+      parts[left].name,
+      due_after(start, earlier, lines, count, watched, accepts),
+    )
+
+    prove alerts_in(
+      unnamed(torn_notice(parts[left], first_offset(start, left), count + lines.size))
+    ).size == 0
   }
 }

@@ -41,6 +41,7 @@ pub fn scan_rotated<E>(
     uses files.read {
   claim never uses files except [files.read]
   claim (fails NoFiles(_)) == files.is_empty()
+  claim if succeeds { ask never failed _ }
 
   // It never passes a lost place.
   claim every contents: List<List<u8>> {
@@ -105,6 +106,8 @@ fn scan_from<E>(
     if fails LogRewritten(_) and are_parts(logs, parts) { not (old from).fits(parts[0].contents) }
   } except [accepts]
 
+  claim if succeeds { ask never failed _ }
+
   claim if succeeds and result.stopped_early {
     batch_size is some(enough) and result.findings.size >= enough
   }
@@ -128,6 +131,7 @@ fn scan_from<E>(
       }
     }
 
+    invariant ask never failed _
     invariant if batch_size is some(enough) { found.size < enough + at }
     invariant every parts: List<Part> {
       if are_parts(logs, parts) { is_goal(parts, goal) }
