@@ -251,3 +251,15 @@ test "after a gap, the older files are examined again" {
   expect scan(from) fails PlaceLost {}
   expect scan(from.accept_gap()).shown() == [`log.1 line 1: tls = "1.2" was repeated`]
 }
+
+test "a key's current value is forgotten only if a newer file's line is passed without watching it" {
+  add("tls=1.3\n")
+  from = scan().reloaded()
+  rotate()
+  has_line = each(true, false)
+  if has_line { add("\n") }
+  unwatching = keywatch.scan_rotated(open_files(), from, Watchlist(["mode"]), accepts)
+  add("tls=1.3\n")
+  expect scan(unwatching.reloaded()).shown()
+    == if has_line { [`log line 2: tls = "1.3" was repeated`] } else { [] }
+}
