@@ -326,8 +326,6 @@ pub proof fn rotation_changes_no_alert(
 proof fn alerts_add_up(before: [NamedEvent], file: Text, added: [Event]) {
   claim alerts_in(unnamed(before + in_file(file, added)))
     == alerts_in(unnamed(before)) + alerts_in(added)
-
-  prove unnamed(before + in_file(file, added)) == unnamed(before) + added
 }
 
 proof fn renumbering_keeps_alerts(events: [Event], number: Int) {

@@ -110,7 +110,4 @@ pub proof fn leaving_reaches_next<E>(
 
   (contents, start) = (parts[at].contents, first_offset(from, at))
   lemmas.lines_join(contents[start..after.offset], contents[after.offset..])
-  prove lines_in(parts, at, from) == complete_lines(contents[start..after.offset])
-  prove torn_notice(parts[at], start, after.line_count)
-    == torn_notice(parts[at], after.offset, after.line_count)
 }
