@@ -41,7 +41,8 @@ fn is_possible_key(key: Str) -> Bool {
 pub type Line = change(key: Str, value: Str) | ignored | unreadable
 
 // Reads a line, without its line feed. The value of a key that isn't watched needn't be text.
-pub fn read_line(line: [u8], watched: Watchlist) -> Line {
+// Without `inline`, a program that scans from two places would be a tenth slower.
+pub inline fn read_line(line: [u8], watched: Watchlist) -> Line {
   claim match result {
     :change(key, value) => meaning(line, watched) == :change(key, value)
     :ignored => meaning(line, watched) is :ignored
