@@ -98,12 +98,10 @@ fn check_rotated_log(log: Path, count: Size, accepts_gap: Bool, checkpoint: Path
   var files = open_rotated(log, count), earlier_files: List<io.File>? = none
   loop {
     report = keywatch.scan_rotated(
-      files,
-      copy from,
-      watched,
-      is_expected,
-      batch_size,
+      files, from, watched, is_expected, batch_size,
     ) catch PlaceLost(lost) {
+      // Loading it again saves copying the whole history for every batch.
+      from = load_checkpoint(checkpoint)
       if earlier_files.take() is some(still_open) {
         // The last batch's file may have been rotated past LOG.N since then.
         files = still_open
