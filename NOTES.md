@@ -51,3 +51,4 @@ None.
 - A finding starts with its file's name, which isn't quoted. What isn't safe to print in it is escaped, as in a value.
 - Accepting a gap gives a checkpoint that has passed no line, keeps all the history and knows no current value.
 - The demo's `--rotated 0` follows `LOG` alone. `records may have been missed` goes to standard output, ahead of the findings.
+- The demo opens the files again for each batch. If its place has been rotated out of the list by then, it goes on in the files that it still has open.

@@ -1,12 +1,12 @@
 # keywatch
 
-A Stet package that scans an append-only log of settings. It alerts when a watched key takes a value that your registry rejects, or goes back to one that it held before. Each scan resumes from the last one's checkpoint, so it suits a timer.
+A Stet package that scans an append-only log of settings. It alerts when a watched key takes a value that your registry rejects, or goes back to one that it held before. Each scan resumes from the last one's checkpoint, so it suits a timer. It can follow a log across rotations.
 
 ## Using it
 
     stet add PATH/TO/keywatch ops/keywatch
 
-Below the package's entry in your package.stet, write `may use files.read`. It reads only the file that you pass it. If your program has a `limits` block, list the files below there too.
+Below the package's entry in your package.stet, write `may use files.read`. It reads only the files that you pass it. If your program has a `limits` block, list the files below there too.
 
 ```stet
 import io
@@ -40,11 +40,51 @@ fn main() {
 - A line that's neither blank nor a record is unreadable. So is any line with a zero byte, and so are `10:00 tls=1.0` and `export tls=1.0` where `tls` is watched. No rule can tell those from keys with spaces in them, so `max workers=3` is unreadable too where only `workers` is watched. Watch `max workers` as well, and it's a record of that key.
 - Only the part of a key after its last space or tab is tried in that way. So `[10:00]tls=1.0` and `at=10:00 tls=1.0` give no finding, and nor does `10:00 max workers=3` where only `max workers` is watched.
 - A scan fails with `LogRewritten` if what it had examined was cut or replaced, before the scan or during it, with `io.Error` if it can't be read, or with your registry's own failure. Your checkpoint is then as it was.
-- After rotating a log, scan the old file once more with its checkpoint, or its last records are never examined. Then start the new one from `Checkpoint()`, which has no history.
+- `scan` doesn't follow a rotation. For that, use `scan_rotated`, below.
 - For a long backlog, pass `batch_size: 100_000`, and scan again while `report.stopped_early`. Otherwise all the findings are in memory at once.
 - A checkpoint holds each distinct value of each watched key, so it grows with those, and so does the time to save it after each batch.
-- A checkpoint that this version saves is refused by versions that kept no current values.
+- A checkpoint that this version saves is refused by earlier versions, which don't know its `file` field.
 - A line is held in memory whole, even if its key isn't watched, and so is a run of zero bytes.
+
+## Following a log across rotations
+
+`scan_rotated` takes the log's files, oldest first, and treats them as one log, so history and current values carry over. Either kind of scan resumes from the other's checkpoint. In the program above, add this function, and change the scan:
+
+```stet
+// Open the newest file first. A rotation moves each file on to a name that's still to be tried, so
+// one may be opened twice, which does no harm. In the other order, one could slip past unseen.
+fn open_files() -> List<io.File> {
+  newest_first: List<Path> = ["settings.log", "settings.log.1", "settings.log.2"]
+  var files = List<io.File>()
+  for path in newest_first {
+    // Only a missing file may be skipped. Don't ask whether it exists first, since that can change.
+    file = io.open(path) catch io.Error { reason: :missing, .. } { continue }
+    files.push(file)
+  }
+
+  files.reverse()
+  files
+}
+```
+```stet
+  report = keywatch.scan_rotated(open_files(), load_checkpoint(), watched, is_expected)
+```
+
+- Each finding is a `FileFinding`, which has the `finding` and the name of its `file` as you opened it. It's shown as `log.1 line 3: tls = "1.0" was rejected`. Lines are numbered from 1 in each file, and a checkpoint's offset and line count are those of its own file.
+- A file that's given twice, under any names, counts once, in its first position. An empty list fails with `NoFiles`.
+- A checkpoint that has passed no line starts at the oldest file. Any other resumes in the file that it stopped in, under any name, if that still *fits*, which means that it has the same last 4 KB before the offset. Failing that, as after a copy and truncate, it resumes in the only file that fits.
+- If several fit, the scan fails with `PlaceAmbiguous`, which has their `names`. Leave out the wrong ones.
+- If none fits, it fails with `PlaceLost`. To go on, though records may have been missed, scan from `checkpoint.accept_gap()`. That has passed no line, keeps all the history, and knows no current value.
+- A file is left only once a newer one has a complete line. Any bytes after its last line feed are then reported once, as an unreadable line, and are never joined to the next file.
+- A batch counts findings across files. A failure in any file delivers nothing, and leaves your checkpoint as it was.
+
+Its limits:
+
+- **Compressed files** aren't unpacked. One would be read as a log of unreadable lines, and its records missed. Keep a file uncompressed until a scan has left it.
+- **A file that's left out of the list** is missed without a word, unless the checkpoint stopped in it. List enough files to cover the longest time between scans. A copy that's made after you've opened the files is left out too, so open them again for each scan.
+- **Writes to a file that the scan has left** are never examined. So every writer has to finish with the old file before any of them completes a line in the new one.
+- **A wrong file that fits** is taken for the right one, such as a log that was emptied in place and has the same bytes again, or another with those bytes once the right one is gone. Records may then be missed or examined twice. A copy also passes for a file of its own until the log is emptied, so don't scan in the middle of a copy and truncate.
+- **After a gap, files are examined again,** from the oldest that you give. Their rejections come again, and their values count as repeats. Leave out those that you know were finished.
 
 ## The demo
 
@@ -58,13 +98,20 @@ demo/main.stet is a whole program for a timer, with batches. It watches `tls`, `
     $ tmp/demo tmp/log tmp/checkpoint
     line 3: tls = "1.3" was repeated
 
+With `--rotated N`, it follows `LOG.N` down to `LOG.1`, and then `LOG`. It skips those that don't exist, and fails if none does. With `--accept-gap` as well, a lost place makes it print `records may have been missed`, accept the gap and go on.
+
+    $ mv tmp/log tmp/log.1
+    $ printf 'tls=1.2\ntls=1.3\n' > tmp/log
+    $ tmp/demo tmp/log tmp/checkpoint --rotated 3
+    tmp/log line 2: tls = "1.3" was repeated
+
 It counts an alert as delivered once it's printed, so a pager that fails at the other end of a pipe loses it. Where that matters, call your pager before you save the checkpoint.
 
-It scanned 50 million records (1.4 GB, one in a hundred watched) in 1.5 s and 35 MB.
+It scanned 50 million records (1.4 GB, one in a hundred watched) in 1.5 s and 35 MB, and as many in four rotated files in about the same.
 
 ## What's proved
 
-The proofs are for a registry that answers from the data that it has, without reading a file or the clock. The claims are on `scan`, `Watchlist.new` and the demo's `check_log`, and in proved.stet, and rules.stet has their terms.
+The proofs are for a registry that answers from the data that it has, without reading a file or the clock. The claims are on `scan` and `Watchlist.new`, and in rotation.stet, proved.stet and the demo. rules.stet and rotation_rules.stet have their terms. The first three lists are about the one-file scan, and what both kinds share.
 
 If the log stays as it is during a scan, and the scan succeeds:
 
@@ -92,11 +139,31 @@ And also:
 - A record of a watched key is never passed over in silence because of a prefix, if the prefix has no `=` and ends in a space or a tab, and the key has neither.
 - A run of the demo only succeeds if its last batch didn't stop early.
 
+About a scan across rotations, if the files stay as they are during it:
+
+- It never succeeds from a checkpoint that has passed a line unless one of the files fits.
+- Among the distinct files, the place is the oldest if no line has been passed. Otherwise it's a file that fits, and if another fits too, it's the remembered one. The place is called lost only if none fits, and ambiguous only if several do and the remembered one doesn't. That failure names each file that fits.
+- From the place on, the findings are exactly those due for the lines that were passed, each once and in order, with their files' names and line numbers, and with one notice for the torn end of each file that was left. History and the watched keys' current values carry over.
+- The alerts are those that one log of the same complete lines would give, apart from names and line numbers.
+- A file is left only once a line of a newer one has been passed, and no complete record is left behind, unless the report says that its batch was full. The next checkpoint fits the file that the scan ended in.
+- From a place that fits, no file is refused as rewritten.
+
+And whatever the files do:
+
+- An empty list is refused, and no other is refused as empty.
+- It doesn't succeed once the registry has failed, and doesn't panic, unless the registry does or memory runs out.
+- A batch has fewer than `batch_size` + 131,072 findings, plus one for each file from the place on.
+- Accepting a gap keeps all the history, and leaves no line passed and no current value known. The demo only does it if it's asked to.
+
+Finding the place and scanning on from it are proved separately. That they're joined up, and given the right files, is only tested.
+
 The compiler checks that the registry changes nothing, though it may print or log.
 
 ## What's checked at run time
 
 A scan compares the log with the last 4 KB that were examined: at its start, after each read and at its end. So it doesn't notice an edit further back, a new log that has the same 4 KB in that place, or a cut in the part that it hasn't read yet. Between scans it only keeps their CRC-32, which catches accidents but not forgery.
+
+A scan across rotations does that in each file. It also notes the first lines of the newest file that has any, and fails with `LogRewritten` if it gets there and they've changed, as after a copy and truncate meanwhile.
 
 ## What's only tested
 
@@ -106,4 +173,7 @@ A scan compares the log with the last 4 KB that were examined: at its start, aft
 - That a scan stops at the first read that fills its batch.
 - Refusing a damaged checkpoint.
 - That a checkpoint from an earlier version loads, with no current value known.
+- That a checkpoint remembers the right file, and that a file that's given twice counts once, in its first position.
+- That a run of resumed scans across rotations reports what one would, also while a writer appends or rotates. The proofs cover one such scan at a time.
+- In a scan across rotations, how often the registry is asked, and forgetting the current values of keys that aren't watched.
 - The wording of findings, that they're safe to print, and the rest of the demo.
