@@ -4,7 +4,7 @@
 None.
 
 ## Rules that must always hold
-1. Each complete record is examined exactly once, however often I stop and resume. With the same watchlist, where I stop and resume changes no finding.
+1. Each complete record is examined exactly once, however often I stop and resume, unless I accept a gap. With the same watchlist, where I stop and resume changes no finding.
 2. My saved place only moves forward, in its file or to a newer one, and never into a half-written record. Only accepting a gap takes it back.
 3. I'm alerted whenever a watched key takes a value that my registry rejects, and never told that it rejected one that it accepts.
 4. I get a repeat alert exactly when a watched key takes a value that it held earlier while watched, unless that's its known current value.
