@@ -33,7 +33,7 @@ test "going back to an old value is a repeat, but restating the current one isn'
   var progress = Progress()
   expect progress.shown("a=1\na=2\n").is_empty()
   expect progress.shown("a=1\na=1\n") == [`line 3: a = "1" was repeated`]
-  expect progress.shown("b=2\na=2\u{0}\n10:00 a=2\n").size == 2
+  expect progress.shown("b=2\na=2\u{0}\nexport a=2\n").size == 2
   expect progress.shown("a=1\na=2\n") == [`line 9: a = "2" was repeated`]
 }
 

@@ -1,7 +1,8 @@
 // The log's format, and the choice of which keys matter.
 
+import ./stamps { gaps, stamp_size }
+
 const byte_order_mark = "\u{feff}"
-const gaps = ascii_set(" \t")
 
 // The keys that may cause alerts.
 pub type Watchlist { keys: Set<Text> }
@@ -13,8 +14,8 @@ pub InvalidKey is Shown {
   fn text(self) -> Text { "no record can have the key \"{@key}\"" }
 }
 
-// Fails if a key is empty, has an `=`, a line feed or a zero byte in it, or has space or a
-// byte-order mark that a record would lose.
+// Fails if a key is empty, has an `=`, a line feed or a zero byte in it, or has space, a
+// byte-order mark or a stamp that a record would lose.
 pub fn Watchlist.new(keys: [Text]) -> Watchlist fails InvalidKey {
   claim succeeds == every key in keys { is_watchable(key) }
   claim if succeeds {
@@ -34,7 +35,7 @@ fn is_possible_key(key: Str) -> Bool {
     and not key.has('=')
     and not key.has('\n')
     and not key.has(0)
-    and without_padding(key) == key.bytes
+    and key_in(key) == key.bytes
 }
 
 // What one line of the log means to someone who watches certain keys.
@@ -53,8 +54,8 @@ pub inline fn read_line(line: [u8], watched: Watchlist) -> Line {
   if line.has(0) { return :unreadable }
 
   (before, after) = line.cut('=')
-  key_bytes = without_padding(before)
-  value_bytes = after else return if key_bytes.is_empty() { :ignored } else { :unreadable }
+  value_bytes = after else return if unpadded(before).is_empty() { :ignored } else { :unreadable }
+  key_bytes = key_in(before)
   if key_bytes.is_empty() { return :unreadable }
 
   key = key_bytes.utf8() else return unwatched_line(key_bytes, watched)
@@ -63,7 +64,7 @@ pub inline fn read_line(line: [u8], watched: Watchlist) -> Line {
   :change(key, value.trim())
 }
 
-// `10:00 tls` can't be told from a key with a space in it, so it's reported if `tls` is watched.
+// `export tls` can't be told from a key with a space in it, so it's reported if `tls` is watched.
 fn unwatched_line(key: [u8], watched: Watchlist) -> Line {
   // Most keys have no gap, and this finds that out much faster than the search from the end.
   if key.find_in(gaps) is none { return :ignored }
@@ -72,8 +73,16 @@ fn unwatched_line(key: [u8], watched: Watchlist) -> Line {
   if key[gap + 1..].utf8() is some(word) and watched.has(word) { :unreadable } else { :ignored }
 }
 
+// The key in what a line has before its `=`. A stamp has no `=`, so all of it is in that part.
+fn key_in(before: [u8]) -> [u8] {
+  text = unpadded(before)
+  size = stamp_size(text) else return text.trim_end()
+  unpadded(text[text.skip(size, gaps)..]).trim_end()
+}
+
 // Some Windows tools begin a file with a byte-order mark, which would otherwise hide its first key.
-fn without_padding(key: [u8]) -> [u8] { (key.strip_prefix(byte_order_mark) else key).trim() }
+// Space at the end is kept, since it may be what follows a stamp.
+fn unpadded(text: [u8]) -> [u8] { (text.strip_prefix(byte_order_mark) else text).trim_start() }
 
 // A `Line`, for claims.
 pub spec type Meaning = change(key: Text, value: Text) | ignored | unreadable

@@ -31,7 +31,7 @@ test "a zero byte makes a line unreadable, wherever it is" {
 }
 
 test "a line is unreadable if only the last word of its key is watched" {
-  prefix = each("10:00 ", "export\t", "# ", "Jan 7\thost:  ", "\u{feff} 10:00 ", "mode ")
+  prefix = each("1000 ", "export\t", "# ", "Jan 7\thost:  ", "\u{feff} 1000 ", "mode ")
   expect read(prefix + each("mode=1", "mode = 1\r", "größe=")) == :unreadable
   expect read(concat([[0xff], " mode=1"])) == :unreadable
 }
@@ -42,10 +42,38 @@ test "a watched key elsewhere in an unwatched one, or in its value, is ignored" 
   expect read("at=10:00 mode=1") == :ignored
 }
 
-test "a watched key with a space is found whole, but not after a prefix" {
+test "a watched key with a space is found whole, and after a stamp but no other prefix" {
   spaced = Watchlist(["max workers"])
-  expect read_line("max workers=3", spaced) == :change("max workers", "3")
-  expect read_line(each("workers=3", "10:00 max workers=3"), spaced) == :ignored
+  expect read_line(each("", "10:00 ") + "max workers=3", spaced) == :change("max workers", "3")
+  expect read_line(each("workers=3", "export max workers=3"), spaced) == :ignored
+}
+
+test "a stamp is no part of the key or the value" {
+  padding = each("", " \t", "\r", "\u{feff}", "\u{feff} ")
+  stamp = each("10:00", "[2027-01-07 10:02:00.5]")
+  line = padding + stamp + each(" ", "\t", " \t ") + each("", "\u{feff}") + "mode = 10:03 b\r"
+  expect read(line) == :change("mode", "10:03 b")
+}
+
+test "a stamp with no record after it is unreadable" {
+  expect read(each("10:00", "[10:00]") + each("", " ", " \r", " \u{feff}", " mode", " =1", " = 1"))
+    == :unreadable
+}
+
+test "a second stamp, or a word after the first, is part of the key" {
+  prefix = each("10:00 10:01 ", "[10:00] [10:01] ", "10:00 export ")
+  expect read(prefix + "mode=1") == :unreadable
+  expect read(prefix + "other=1") == :ignored
+}
+
+test "a key may look like a stamp, if no space or tab follows that" {
+  key: Text = each("10:00", "[10:00]", "2027-01-07 10:00", "10.0.0.1:80", "[10:00]a", "7 a")
+  expect read_line(each("", "10:01 ") + "{key}=1", Watchlist([key])) == :change(key, "1")
+}
+
+test "a key that starts with a stamp can't be watched, since its records would lose that" {
+  key: Text = each("10:00 a", "[10:00]\ta", "2027-01-07 10:00 a", "10:00 10:01")
+  expect Watchlist(["mode", key]) fails InvalidKey { .. }
 }
 
 test "a key that no record could have can't be watched" {

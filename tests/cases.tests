@@ -56,7 +56,7 @@ test "a key with a zero byte can't be watched" {
 }
 
 test "a log with something before its keys doesn't pass as clean" {
-  log = "10:00 tls=1.0\nexport\tmode = live\n10:00 color=red\n"
+  log = "1000 tls=1.0\nexport\tmode = live\n1000 color=red\n"
     + "oldtls=1.0\ntls version=1.0\nmax workers=99\n"
   report = scan_of(log)
   expect report.findings == [:unreadable(1), :unreadable(2), :unreadable(6)]

@@ -11,12 +11,28 @@ with Fs, Disk, FileInfo, FileControl = FakeDisk.new(), Registry = FakeRegistry {
 type Key = mode | level | unwatched
 type Value = on | off | bad | green
 
+table Stamp     | text: Str {
+  time          | "10:00 "
+  date_and_time | "2027/01/07 10:00:00,123\t"
+  joined        | "2027-01-07T11:09:00+01:00  "
+  bracketed     | " [2027-01-07 10:02:00.5] "
+}
+
+// None of these is just a stamp.
+table Prefix     | text: Str {
+  seconds        | "1767780000 "
+  date           | "2027-01-07 "
+  two_stamps     | "10:00 10:01 "
+  stamp_and_word | "10:00 export "
+}
+
 type Entry =
   | record(Key, Value)
   | windows_record(Key, Value)
   | record_after_crash(Key, Value)
   | record_after_torn_one(Key, Key, Value)
-  | record_after_timestamp(Key, Value)
+  | record_after_stamp(Stamp, Key, Value)
+  | record_after_prefix(Prefix, Key, Value)
   | blank
   | garbage
 
@@ -26,7 +42,8 @@ fn Entry.line(self) -> Text {
     :windows_record(key, value) => "{key.name} = {value.name}\r\n"
     :record_after_crash(key, value) => "\u{0}\u{0}{key.name}={value.name}\n"
     :record_after_torn_one(torn, key, value) => "{torn.name}=o\u{0}{key.name}={value.name}\n"
-    :record_after_timestamp(key, value) => "10:00 {key.name}={value.name}\n"
+    :record_after_stamp(stamp, key, value) => "{stamp.text}{key.name}={value.name}\n"
+    :record_after_prefix(prefix, key, value) => "{prefix.text}{key.name}={value.name}\n"
     :blank => "\n"
     :garbage => "mode\n"
   }
@@ -35,16 +52,17 @@ fn Entry.line(self) -> Text {
 fn Entry.change(self) -> (Key, Value)? {
   match self {
     :record(key, value) | :windows_record(key, value) => (key, value)
+    :record_after_stamp(_, key, value) => (key, value)
     :record_after_crash(_, _) | :record_after_torn_one(_, _, _) => none
-    :record_after_timestamp(_, _) | :blank | :garbage => none
+    :record_after_prefix(_, _, _) | :blank | :garbage => none
   }
 }
 
 fn Entry.is_unreadable(self) -> Bool {
   match self {
-    :record(_, _) | :windows_record(_, _) | :blank => false
+    :record(_, _) | :windows_record(_, _) | :record_after_stamp(_, _, _) | :blank => false
     :record_after_crash(_, _) | :record_after_torn_one(_, _, _) | :garbage => true
-    :record_after_timestamp(key, _) => key is not :unwatched
+    :record_after_prefix(_, key, _) => key is not :unwatched
   }
 }
 
