@@ -118,3 +118,22 @@ test "no current value is known in a checkpoint that an earlier version saved" {
   log = "tls=1.2\ntls=1.3\ntls=1.3\ntls=1.3\n"
   expect scan_of(log, json.decode_saved<Checkpoint>(saved)).findings == [repeated(3, "tls", "1.3")]
 }
+
+test "a caller that watches a key with a space is asked about it without the stamp" {
+  report = scan_of("10:00 max workers=3\n10:01 workers=3\n", keys: ["max workers"])
+  expect report.findings.map(finding => "{finding}") == [`line 1: max workers = "3" was rejected`]
+  expect Registry.accepts.calls.size == 1
+  expect Registry.accepts(key: "max workers", value: "3") called
+}
+
+test "a checkpoint has nothing of a stamp" {
+  saved = json.encode(scan_of("10:00 tls=1.2\n[10:01] tls=1.3\n").checkpoint)
+  expect saved.contains(`"history":{"tls":["1.2","1.3"]},"current":{"tls":"1.3"}}`)
+}
+
+test "stamped lines that an earlier version passed aren't examined again" {
+  saved = `{"progress":{"offset":28,"line_count":2,"history":{},"current":{}},`
+    + `"tail_checksum":2177323005}`
+  log = "10:00 tls=1.0\n10:01 tls=1.2\n10:02 tls=1.3\n10:03 tls=1.2\n10:04 tls=1.3\n"
+  expect scan_of(log, json.decode_saved<Checkpoint>(saved)).findings == [repeated(5, "tls", "1.3")]
+}
