@@ -74,7 +74,7 @@ fn unwatched_line(key: [u8], watched: Watchlist) -> Line {
 }
 
 // The key in what a line has before its `=`. A stamp has no `=`, so all of it is in that part.
-fn key_in(before: [u8]) -> [u8] {
+inline fn key_in(before: [u8]) -> [u8] {
   text = unpadded(before)
   size = stamp_size(text) else return text.trim_end()
   unpadded(text[text.skip(size, gaps)..]).trim_end()

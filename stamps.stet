@@ -4,7 +4,10 @@ pub const gaps = ascii_set(" \t")
 const stamp_characters = ascii_set("0123456789-/:.,+TZ")
 
 // Returns the size of the stamp that `text` starts with, if a space or a tab follows it.
-pub fn stamp_size(text: [u8]) -> Size? {
+pub inline fn stamp_size(text: [u8]) -> Size? {
+  // This rules out most keys without a call, so that a log with no stamps hardly pays for them.
+  if text.first() is not some('0'..='9' | '[') or not text.has(':') { return none }
+
   is_bracketed = text.starts_with("[")
   var end = try bare_stamp_end(text, if is_bracketed { 1 } else { 0 })
   if is_bracketed {
