@@ -5,7 +5,7 @@ import io
 import json
 import ./keywatch { BatchSize, Checkpoint, Report, RotatedReport, Watchlist }
 import ./progress { Progress }
-import ./records { is_watchable, meaning }
+import ./records { after_gap, is_watchable, meaning, name_in, without_lead }
 import ./rotation_rules {
   NamedEvent, Part, at_line, due_after, due_before, first_count, first_offset, in_file,
   is_scan_across, lines_before, lines_in, torn_notice,
@@ -13,6 +13,8 @@ import ./rotation_rules {
 import ./rules {
   Event, complete_lines, current_after, due, due_for_line, is_rejected, is_scan, tail_of,
 }
+import ./stamp_lemmas
+import ./stamps { has_stamp, is_stamp, stamp_end }
 
 pub data NoAnswer {}
 
@@ -120,15 +122,12 @@ pub proof fn prefix_hides_no_record(
   before = prefix + [gap] + key.bytes
   prove (before + ['='] + value).cut('=') == (before, some(value))
 
-  // Dropping the padding takes nothing from the key.
-  rest = prefix.strip_prefix("\u{feff}") else prefix
-  prove (before.strip_prefix("\u{feff}") else before) == rest + [gap] + key.bytes
-  name = (rest + [gap] + key.bytes).trim()
+  // The key is either the whole name or its last word.
+  stamp_lemmas.name_keeps_word(before, key.bytes)
+  name = name_in(before)
   at = name.size - key.size - 1
   prove at >= -1 and name[at + 1..] == key.bytes
-
-  // So the key is either the whole name or its last word.
-  prove at == -1 or name[at] == gap
+  prove at == -1 or name[at] is ' ' | '\t'
 }
 
 // Wherever a crash left a zero byte, its line is reported, and isn't taken for a record.

@@ -1,6 +1,6 @@
 // The log's format, and the choice of which keys matter.
 
-import ./stamps { gaps, stamp_size }
+import ./stamps { gaps, has_stamp, stamp_end, stamp_size }
 
 const byte_order_mark = "\u{feff}"
 
@@ -75,7 +75,10 @@ fn unwatched_line(key: [u8], watched: Watchlist) -> Line {
 
 // The key in what a line has before its `=`. A stamp has no `=`, so all of it is in that part.
 inline fn key_in(before: [u8]) -> [u8] {
+  claim result == name_in(before)
+
   text = unpadded(before)
+  prove text == without_lead(before)
   size = stamp_size(text) else return text.trim_end()
   unpadded(text[text.skip(size, gaps)..]).trim_end()
 }
@@ -95,8 +98,8 @@ pub spec fn meaning(line: [u8], watched: Watchlist) -> Meaning {
   if line.has(0) { return :unreadable }
 
   (before, after) = line.cut('=')
-  name = (before.strip_prefix(byte_order_mark) else before).trim()
-  rest = after else return if name.size == 0 { :ignored } else { :unreadable }
+  rest = after else return if without_lead(before).size == 0 { :ignored } else { :unreadable }
+  name = name_in(before)
   if name.size == 0 { return :unreadable }
 
   unwatched: Meaning = if ends_in_watched_key(name, watched) { :unreadable } else { :ignored }
@@ -104,6 +107,25 @@ pub spec fn meaning(line: [u8], watched: Watchlist) -> Meaning {
   if not watched.keys.has(key) { return unwatched }
   value = rest.utf8() else return :unreadable
   :change(key, value.trim())
+}
+
+const spaces = ascii_set(" \t\n\r\u{c}")
+
+// What's left after any byte-order mark and space.
+pub spec fn without_lead(text: [u8]) -> [u8] {
+  (text.strip_prefix("\u{feff}") else text).trim_start_chars(spaces)
+}
+
+pub spec fn after_gap(text: [u8]) -> [u8] { text.trim_start_chars(ascii_set(" \t")) }
+
+// What a line has before its `=`, without its padding or its first stamp.
+pub spec fn name_in(before: [u8]) -> [u8] {
+  text = without_lead(before)
+  if stamp_end(text, text.size) is some(end) {
+    without_lead(after_gap(text[end..])).trim_end_chars(spaces)
+  } else {
+    text.trim_end_chars(spaces)
+  }
 }
 
 // Whether the part of `name` after its last space or tab is a watched key.
@@ -127,4 +149,5 @@ pub spec fn is_watchable(key: [u8]) -> Bool {
     and not key[0].is_space()
     and not key[key.size - 1].is_space()
     and not key.starts_with("\u{feff}")
+    and every size: Int { not has_stamp(key, size) }
 }

@@ -61,3 +61,15 @@ pub spec fn is_stamp(text: [u8]) -> Bool {
 pub spec fn has_stamp(text: [u8], size: Int) -> Bool {
   0 < size < text.size and is_stamp(text[..size]) and text[size] is ' ' | '\t'
 }
+
+// Tries each size of stamp, up to the limit.
+pub spec fn stamp_end(text: [u8], limit: Int) -> Int? {
+  decreases limit
+  claim match result {
+    some(size) => has_stamp(text, size)
+    none => every size in 0..=limit { not has_stamp(text, size) }
+  }
+
+  if limit <= 0 { return none }
+  if has_stamp(text, limit) { limit } else { stamp_end(text, limit - 1) }
+}
