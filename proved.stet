@@ -5,16 +5,16 @@ import io
 import json
 import ./keywatch { BatchSize, Checkpoint, Report, RotatedReport, Watchlist }
 import ./progress { Progress }
-import ./records { after_gap, is_watchable, meaning, name_in, without_lead }
+import ./records { is_watchable, meaning, name_in, without_lead }
 import ./rotation_rules {
   NamedEvent, Part, at_line, due_after, due_before, first_count, first_offset, in_file,
   is_scan_across, lines_before, lines_in, torn_notice,
 }
 import ./rules {
-  Event, complete_lines, current_after, due, due_for_line, is_rejected, is_scan, tail_of,
+  Event, complete_lines, current_after, due, due_for_line, is_rejected, is_scan, tail_of, was_held,
 }
-import ./stamp_lemmas
-import ./stamps { has_stamp, is_stamp, stamp_end }
+import ./stamp_lemmas { has_indented_mark, is_gap, is_stamped }
+import ./stamps { is_stamp }
 
 pub data NoAnswer {}
 
@@ -128,6 +128,66 @@ pub proof fn prefix_hides_no_record(
   at = name.size - key.size - 1
   prove at >= -1 and name[at + 1..] == key.bytes
   prove at == -1 or name[at] is ' ' | '\t'
+}
+
+// Putting a stamp in front of an unstamped record doesn't change what it means. `lead` is any
+// byte-order mark and space before the stamp.
+pub proof fn stamp_changes_no_record(
+  lead: [u8],
+  stamp: [u8],
+  gap: [u8],
+  record: [u8],
+  watched: Watchlist,
+) {
+  require without_lead(lead).size == 0, is_stamp(stamp), is_gap(gap)
+  require record.has('='), not is_stamped(record)
+
+  // Space before a byte-order mark couldn't be told from the space after the stamp.
+  require not has_indented_mark(record)
+
+  claim meaning(lead + stamp + gap + record, watched) == meaning(record, watched)
+
+  (before, after) = record.cut('=')
+  if after is some(value) {
+    prove record == before + ['='] + value
+    stamp_lemmas.lead_is_plain(lead)
+    stamp_lemmas.stamp_is_plain(stamp)
+    front = lead + stamp + gap
+    prove not front.has('=') and not front.has(0)
+    prove (front + record).has(0) == record.has(0)
+    prove (front + record).cut('=') == (front + before, some(value))
+    stamp_lemmas.cutting_adds_no_prefix(before, value)
+    stamp_lemmas.stamp_changes_no_name(lead, stamp, gap, before)
+  }
+}
+
+// Findings depend only on what the lines mean, so a stamp changes none, then or on a later line.
+pub proof fn same_meanings_give_same_findings(
+  start: Progress,
+  lines: [List<u8>],
+  others: [List<u8>],
+  watched: Watchlist,
+  accepts: fn(Str, Str) -> Bool,
+) {
+  require lines.size == others.size
+  require every at in 0..lines.size { meaning(lines[at], watched) == meaning(others[at], watched) }
+  decreases lines.size
+  claim due(start, lines, watched, accepts) == due(start, others, watched, accepts)
+  claim every key: Text {
+    current_after(start, lines, watched, key) == current_after(start, others, watched, key)
+  }
+
+  if lines.size > 0 {
+    last = lines.size - 1
+    same_meanings_give_same_findings(start, lines[..last], others[..last], watched, accepts)
+    prove every key: Text, value: Text {
+      was_held(start, lines[..last], watched, key, value)
+        == was_held(start, others[..last], watched, key, value)
+    }
+
+    prove due_for_line(start, lines[..last], lines[last], watched, accepts)
+      == due_for_line(start, others[..last], others[last], watched, accepts)
+  }
 }
 
 // Wherever a crash left a zero byte, its line is reported, and isn't taken for a record.

@@ -32,3 +32,81 @@ pub proof fn name_keeps_word(before: [u8], key: [u8]) {
     prove name_in(before) == text
   }
 }
+
+pub spec fn is_gap(text: [u8]) -> Bool {
+  text.size > 0 and every byte in text { byte is ' ' | '\t' }
+}
+
+pub proof fn stamp_is_plain(stamp: [u8]) {
+  require is_stamp(stamp)
+  claim stamp.size > 0 and stamp[0] is '0'..='9' | '['
+  claim not stamp.has('=') and not stamp.has(0)
+}
+
+pub proof fn lead_is_plain(lead: [u8]) {
+  require without_lead(lead).size == 0
+  claim not lead.has('=') and not lead.has(0)
+}
+
+proof fn lead_is_dropped(lead: [u8], text: [u8]) {
+  require without_lead(lead).size == 0, text.size > 0, text[0] is '0'..='9' | '['
+  claim without_lead(lead + text) == text
+
+  rest = lead.strip_prefix("\u{feff}") else lead
+  prove ((lead + text).strip_prefix("\u{feff}") else lead + text) == rest + text
+}
+
+// A text can't be read as starting with two different stamps.
+proof fn stamp_is_unique(text: [u8], size: Int, other: Int) {
+  require has_stamp(text, size), has_stamp(text, other)
+  claim size == other
+}
+
+// A byte-order mark only counts as one at the very start of a line.
+pub spec fn has_indented_mark(text: [u8]) -> Bool {
+  after_gap(text).size < text.size and after_gap(text).starts_with("\u{feff}")
+}
+
+proof fn gap_is_dropped(gap: [u8], text: [u8]) {
+  require is_gap(gap), not has_indented_mark(text)
+  claim without_lead(after_gap(gap + text)) == without_lead(text)
+
+  prove after_gap(gap + text) == after_gap(text)
+}
+
+pub spec fn is_stamped(line: [u8]) -> Bool {
+  any size in 0..line.size { has_stamp(without_lead(line), size) }
+}
+
+// What's true of the start of a record is true of its part before the `=`.
+pub proof fn cutting_adds_no_prefix(before: [u8], value: [u8]) {
+  spec record = before + ['='] + value
+
+  claim if is_stamped(before) { is_stamped(record) }
+  claim if has_indented_mark(before) { has_indented_mark(record) }
+
+  prove after_gap(record) == after_gap(before) + ['='] + value
+  rest = before.strip_prefix("\u{feff}") else before
+  prove (record.strip_prefix("\u{feff}") else record) == rest + ['='] + value
+  prove without_lead(record) == without_lead(before) + ['='] + value
+  prove every size in 0..before.size {
+    if has_stamp(without_lead(before), size) { has_stamp(without_lead(record), size) }
+  }
+}
+
+pub proof fn stamp_changes_no_name(lead: [u8], stamp: [u8], gap: [u8], before: [u8]) {
+  require without_lead(lead).size == 0, is_stamp(stamp), is_gap(gap)
+  require not is_stamped(before), not has_indented_mark(before)
+  claim name_in(lead + stamp + gap + before) == name_in(before)
+
+  text = stamp + gap + before
+  stamp_is_plain(stamp)
+  lead_is_dropped(lead, text)
+  prove without_lead(lead + stamp + gap + before) == text
+  prove text[..stamp.size] == stamp and text[stamp.size..] == gap + before
+  prove has_stamp(text, stamp.size)
+  if stamp_end(text, text.size) is some(end) { stamp_is_unique(text, stamp.size, end) }
+  prove stamp_end(text, text.size) == stamp.size
+  prove stamp_end(without_lead(before), without_lead(before).size) is none
+  gap_is_dropped(gap, before)
+}
