@@ -103,6 +103,30 @@ test "the place is lost if no file fits, even the remembered one" {
   expect scan(from) fails PlaceLost {}
 }
 
+test "a quiet log that's rotated while empty loses its place, however often it's scanned" {
+  add("tls=1.2\n")
+  var from = scan().reloaded()
+  for _ in 0..3 {
+    rotate()
+    from = scan(from).reloaded()
+  }
+
+  rotate()
+  expect scan(from) fails PlaceLost {}
+}
+
+test "a quiet log keeps its place if each new file is given a line" {
+  add("tls=1.2\n")
+  var from = scan().reloaded()
+  for day in 1..=9 {
+    rotate()
+    add("rotated=2027-01-0{day}\n")
+    report = scan(from)
+    expect report.findings.is_empty()
+    from = report.reloaded()
+  }
+}
+
 test "a file that can't be read isn't taken for one that doesn't fit" {
   add("tls=1.2\ntls=1.3\n")
   from = each(scan().checkpoint, earlier_checkpoint())
