@@ -149,12 +149,9 @@ pub proof fn stamp_changes_no_record(
 
   (before, after) = record.cut('=')
   if after is some(value) {
-    prove record == before + ['='] + value
     stamp_lemmas.lead_is_plain(lead)
     stamp_lemmas.stamp_is_plain(stamp)
     front = lead + stamp + gap
-    prove not front.has('=') and not front.has(0)
-    prove (front + record).has(0) == record.has(0)
     prove (front + record).cut('=') == (front + before, some(value))
     stamp_lemmas.cutting_adds_no_prefix(before, value)
     stamp_lemmas.stamp_changes_no_name(lead, stamp, gap, before)

@@ -12,8 +12,6 @@ pub spec fn ends_in_word(text: [u8], key: [u8]) -> Bool {
 proof fn lead_leaves_word(text: [u8], key: [u8]) {
   require is_watchable(key), ends_in_word(text, key)
   claim ends_in_word(without_lead(text), key)
-
-  prove ends_in_word(text.strip_prefix("\u{feff}") else text, key)
 }
 
 // Dropping the padding and a stamp takes nothing from the last word.
@@ -21,15 +19,11 @@ pub proof fn name_keeps_word(before: [u8], key: [u8]) {
   require is_watchable(key), not key.has(' '), not key.has('\t'), ends_in_word(before, key)
   claim ends_in_word(name_in(before), key)
 
-  lead_leaves_word(before, key)
   text = without_lead(before)
   if stamp_end(text, text.size) is some(end) {
     prove end < text.size - key.size
     prove ends_in_word(text[end..], key)
     lead_leaves_word(after_gap(text[end..]), key)
-    prove name_in(before) == without_lead(after_gap(text[end..]))
-  } else {
-    prove name_in(before) == text
   }
 }
 
@@ -51,9 +45,6 @@ pub proof fn lead_is_plain(lead: [u8]) {
 proof fn lead_is_dropped(lead: [u8], text: [u8]) {
   require without_lead(lead).size == 0, text.size > 0, text[0] is '0'..='9' | '['
   claim without_lead(lead + text) == text
-
-  rest = lead.strip_prefix("\u{feff}") else lead
-  prove ((lead + text).strip_prefix("\u{feff}") else lead + text) == rest + text
 }
 
 // A text can't be read as starting with two different stamps.
@@ -85,13 +76,8 @@ pub proof fn cutting_adds_no_prefix(before: [u8], value: [u8]) {
   claim if is_stamped(before) { is_stamped(record) }
   claim if has_indented_mark(before) { has_indented_mark(record) }
 
-  prove after_gap(record) == after_gap(before) + ['='] + value
   rest = before.strip_prefix("\u{feff}") else before
   prove (record.strip_prefix("\u{feff}") else record) == rest + ['='] + value
-  prove without_lead(record) == without_lead(before) + ['='] + value
-  prove every size in 0..before.size {
-    if has_stamp(without_lead(before), size) { has_stamp(without_lead(record), size) }
-  }
 }
 
 pub proof fn stamp_changes_no_name(lead: [u8], stamp: [u8], gap: [u8], before: [u8]) {
@@ -100,13 +86,8 @@ pub proof fn stamp_changes_no_name(lead: [u8], stamp: [u8], gap: [u8], before: [
   claim name_in(lead + stamp + gap + before) == name_in(before)
 
   text = stamp + gap + before
-  stamp_is_plain(stamp)
   lead_is_dropped(lead, text)
-  prove without_lead(lead + stamp + gap + before) == text
-  prove text[..stamp.size] == stamp and text[stamp.size..] == gap + before
   prove has_stamp(text, stamp.size)
   if stamp_end(text, text.size) is some(end) { stamp_is_unique(text, stamp.size, end) }
-  prove stamp_end(text, text.size) == stamp.size
-  prove stamp_end(without_lead(before), without_lead(before).size) is none
   gap_is_dropped(gap, before)
 }
