@@ -32,19 +32,35 @@ fn main() {
 }
 ```
 
-- The log is UTF-8, with one `key=value` record on each line. A record is complete once its line feed is written.
+- The log is UTF-8, with one `key=value` record on each line, which may have a timestamp in front (see below). A record is complete once its line feed is written.
 - **CR alone ends no line.** A log with such line ends is one half-written record, and gives no finding.
 - **A torn record hides the next one, if that's joined straight to it.** `color=re` and then `tls=1.0` make `color=retls=1.0`, which is one record of `color`, and nothing is said about `tls`. So a writer has to end or take back a torn record before it goes on.
 - A finding is an `:alert(alert)` or an `:unreadable(line_number)`. An `Alert` has `line_number`, `key`, `value` and a `reason`, which is `:rejected` or `:repeated`.
 - Restating a key's current value isn't a repeat, though a rejected value alerts every time. The current value isn't known in a checkpoint that an earlier version saved, or once a scan has passed a line without watching the key. Until the key's next record, any value that it has held is then a repeat.
-- A line that's neither blank nor a record is unreadable. So is any line with a zero byte, and so are `10:00 tls=1.0` and `export tls=1.0` where `tls` is watched. No rule can tell those from keys with spaces in them, so `max workers=3` is unreadable too where only `workers` is watched. Watch `max workers` as well, and it's a record of that key.
-- Only the part of a key after its last space or tab is tried in that way. So `[10:00]tls=1.0` and `at=10:00 tls=1.0` give no finding, and nor does `10:00 max workers=3` where only `max workers` is watched.
+- A line that's neither blank nor a record is unreadable. So is any line with a zero byte, and so are `1767780000 tls=1.0` and `export tls=1.0` where `tls` is watched. No rule can tell those from keys with spaces in them, so `max workers=3` is unreadable too where only `workers` is watched. Watch `max workers` as well, and it's a record of that key.
+- Only the part of a key after its last space or tab is tried in that way. So `[10:00]tls=1.0` and `at=10:00 tls=1.0` give no finding, and nor does `export max workers=3` where only `max workers` is watched.
 - A scan fails with `LogRewritten` if what it had examined was cut or replaced, before the scan or during it, with `io.Error` if it can't be read, or with your registry's own failure. Your checkpoint is then as it was.
 - `scan` doesn't follow a rotation. For that, use `scan_rotated`, below.
 - For a long backlog, pass `batch_size: 100_000`, and scan again while `report.stopped_early`. Otherwise all the findings are in memory at once.
 - A checkpoint holds each distinct value of each watched key, so it grows with those, and so does the time to save it after each batch.
 - A checkpoint that this version saves is refused by earlier versions, which don't know its `file` field.
 - A line is held in memory whole, even if its key isn't watched, and so is a run of zero bytes.
+
+## Timestamps
+
+A record may have a *stamp* in front of it. There's nothing to switch on, one log may mix lines with and without stamps, and both kinds of scan read them.
+
+| Form | Examples |
+|-|-|
+| A time | `10:00 tls=1.2`, `2027-01-07T11:09:00+01:00 tls=1.2` |
+| A date, one space and a time | `2027/01/07 10:00:00,123 tls=1.2` |
+| Either, in square brackets | `[10:01] tls=1.2`, `[2027-01-07 10:02:00.5] tls=1.2` |
+
+- A date and a time each start with a digit, and have only digits and the characters `-/:.,+TZ`. A time has at least one colon, and a date has none, so `2027-01-07T10:00:00Z` counts as a time. Nothing checks that they're real, or in order.
+- The stamp comes first on the line, after any byte-order mark and space, and is followed by at least one space or tab. The rest is read as a whole line would be, but can't have a second stamp. A stamp with nothing after it is unreadable.
+- The stamp is no part of the key or the value, and findings don't show it. So a watchlist refuses a key that starts with a stamp and a space or tab, such as `10:00 backup`, with `InvalidKey`.
+- Any other prefix counts as part of the key, as described above. That includes `1767780000`, `2027-01-07` alone and `Jan 7 10:00:00`.
+- Stamped lines that an earlier version passed aren't examined again, so their values aren't in a key's history, and didn't change its current value.
 
 ## Following a log across rotations
 
@@ -108,11 +124,11 @@ With `--rotated N`, it follows `LOG.N` down to `LOG.1`, and then `LOG`. It skips
 
 It counts an alert as delivered once it's printed, so a pager that fails at the other end of a pipe loses it. Where that matters, call your pager before you save the checkpoint.
 
-It scanned 50 million records (1.4 GB, one in a hundred watched) in 1.5 s and 35 MB, and as many in four rotated files in about the same.
+It scanned 50 million records (1.4 GB, one in a hundred watched) in 1.5 s and 35 MB, and as many in four rotated files in about the same. With stamps (2.4 GB), they take about twice as long.
 
 ## What's proved
 
-The proofs are for a registry that answers from the data that it has, without reading a file or the clock. The claims are on `scan` and `Watchlist.new`, and in rotation.stet, proved.stet and the demo. rules.stet and rotation_rules.stet have their terms. The first three lists are about the one-file scan, and what both kinds share.
+The proofs are for a registry that answers from the data that it has, without reading a file or the clock. The claims are on `scan` and `Watchlist.new`, and in stamps.stet, rotation.stet, proved.stet and the demo. rules.stet and rotation_rules.stet have most of their terms. The first three lists are about the one-file scan, and what both kinds share.
 
 If the log stays as it is during a scan, and the scan succeeds:
 
@@ -135,7 +151,9 @@ And also:
 - A scan stops at the size that the log had when it began, even if the log grows meanwhile.
 - A batch has fewer than `batch_size` + 131,072 findings, whatever the log holds.
 - A checkpoint that's saved as JSON loads as the same one, whatever keys and values it holds.
-- A watchlist refuses only a key that's empty, has an `=`, a line feed or a zero byte in it, has space at either end, or starts with a byte-order mark. Any other key is recognized in its `key=value` record, if the value has no zero byte.
+- A watchlist refuses only a key that's empty, has an `=`, a line feed or a zero byte in it, has space at either end, or starts with a byte-order mark, or with a stamp and a space or tab. Any other key is recognized in its `key=value` record, if the value has no zero byte.
+- Exactly the forms above are taken for stamps.
+- Putting a stamp in front of an unstamped record changes none of its findings, nor any later line's. That leaves out a record that starts with spaces or tabs and then a byte-order mark, since those can't be told from the space after the stamp.
 - A complete line with a zero byte anywhere in it, as a crash can leave, is reported as unreadable, and never taken for a record.
 - A record of a watched key is never passed over in silence because of a prefix, if the prefix has no `=` and ends in a space or a tab, and the key has neither.
 - A run of the demo only succeeds if its last batch didn't stop early.
@@ -177,4 +195,5 @@ A scan across rotations does that in each file. It also notes the first lines of
 - That a checkpoint remembers the right file, and that a file that's given twice counts once, in its first position.
 - That a run of resumed scans across rotations reports what one would, also while a writer appends or rotates. The proofs cover one such scan at a time.
 - In a scan across rotations, how often the registry is asked, and forgetting the current values of keys that aren't watched.
+- That a log without stamps is scanned about as fast as before they were read, which was only timed by hand.
 - The wording of findings, that they're safe to print, and the rest of the demo.
