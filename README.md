@@ -128,61 +128,78 @@ It scanned 50 million records (1.4 GB, one in a hundred watched) in 1.5 s and 35
 
 ## What's proved
 
-The proofs are for a registry that answers from the data that it has, without reading a file or the clock. The claims are on `scan` and `Watchlist.new`, and in stamps.stet, rotation.stet, proved.stet and the demo. rules.stet and rotation_rules.stet have most of their terms. The first three lists are about the one-file scan, and what both kinds share.
+The proofs are for a registry that answers from the data that it has, without reading a file or the clock. The compiler checks that a registry changes nothing, though it may print or log.
 
-If the log stays as it is during a scan, and the scan succeeds:
+The claims are on `scan` and `Watchlist.new`, and in stamps.stet, rotation.stet, proved.stet and the demo. rules.stet and rotation_rules.stet have most of their terms.
+
+### Lines, watchlists and checkpoints
+
+These hold for both kinds of scan.
+
+- A watchlist refuses only a key that's empty, has an `=`, a line feed or a zero byte in it, has space at either end, or starts with a byte-order mark, or with a stamp and a space or tab. Any other key is recognized in its `key=value` record, if the value is UTF-8 and has no zero byte.
+- Exactly the forms above are taken for stamps.
+- Putting a stamp in front of an unstamped record changes none of its findings, nor any later line's. That leaves out a record that starts with spaces or tabs and then a byte-order mark, since those can't be told from the space after the stamp.
+- A complete line with a zero byte anywhere in it, as a crash can leave, is reported as unreadable, and never taken for a record.
+- A prefix, as in `export tls=1.0`, never makes a scan ignore a watched `key=value`. The line is read as a record or reported as unreadable. This needs a key with no space or tab in it, and a prefix that has no `=` and ends in a space or a tab. So `level=info tls=1.0` can still hide `tls`.
+- A checkpoint that's saved as JSON loads as the same one, whatever keys and values it holds.
+
+### The one-file scan
+
+If the scan succeeds, and nothing is written to the log while it runs:
 
 - The offset never moves back, and moves forward only to the end of a complete record. No complete record is left behind, unless the report says that its batch was full.
-- The findings are exactly those due for the records that were passed, each once and in order: a rejection where the registry rejects a watched key's value, a repeat where that key held the value earlier while it was watched and it isn't the key's known current value, and a notice of each unreadable line.
+- The findings are exactly those due for the lines that were passed, each once and in order. A rejection is due where the registry rejects a watched key's value. A repeat is due where the key held that value earlier while it was watched, unless it's the key's known current value. A notice is due for each unreadable line.
 - A watched key's current value is the one in its last record, or stays as it was if the scan passed none. Any other key's becomes unknown, unless the scan passed no line at all.
-- With the same watchlist and registry, any run of resumed scans of a growing log reports what one scan of those records would.
+- With the same watchlist and registry, any run of resumed scans of a log that grows between them reports what one scan of those records would.
 - No alert is about a key that isn't watched.
 - The registry is asked as many times as there are records of watched keys. The proof counts the calls of one helper, `ask`. That nothing goes round it, and what each question is, are only tested.
 
-About failing:
+If the log was changed between scans, but not during one:
 
-- If the log stays as it is during a scan, it's refused as rewritten only if it's shorter than the offset, or its last 4096 bytes before the offset have another checksum. Such a log is never accepted. So one that has only been added to is never refused, and one that's cut, or has one of those bytes changed, always is.
+- It's refused as rewritten only if it's shorter than the offset, or its last 4096 bytes before the offset have another checksum. So a log that has only been added to is never refused.
+- A log that's shorter than the offset, or has one of those bytes changed, is never accepted.
+
+Whatever the log does:
+
+- A scan stops at the size that the log had when it began.
+- A batch has fewer than `batch_size` + 131,072 findings.
 - A scan fails with an `io.Error` of its own only if a call on the file failed, or it isn't a regular file.
 - A scan doesn't succeed once the registry has failed.
 - A scan doesn't panic, unless the registry does or memory runs out. Nor can it spin: after each read it stops, moves on, or asks for more of what's left.
 
-And also:
+### A scan across rotations
 
-- A scan stops at the size that the log had when it began, even if the log grows meanwhile.
-- A batch has fewer than `batch_size` + 131,072 findings, whatever the log holds.
-- A checkpoint that's saved as JSON loads as the same one, whatever keys and values it holds.
-- A watchlist refuses only a key that's empty, has an `=`, a line feed or a zero byte in it, has space at either end, or starts with a byte-order mark, or with a stamp and a space or tab. Any other key is recognized in its `key=value` record, if the value has no zero byte.
-- Exactly the forms above are taken for stamps.
-- Putting a stamp in front of an unstamped record changes none of its findings, nor any later line's. That leaves out a record that starts with spaces or tabs and then a byte-order mark, since those can't be told from the space after the stamp.
-- A complete line with a zero byte anywhere in it, as a crash can leave, is reported as unreadable, and never taken for a record.
-- A record of a watched key is never passed over in silence because of a prefix, if the prefix has no `=` and ends in a space or a tab, and the key has neither.
-- A run of the demo only succeeds if its last batch didn't stop early.
+Such a scan drops any file that's given twice, finds its place among the rest, and scans on from there. The last two steps are proved separately. That they're joined up, and get all the distinct files in the right order, is only tested. No proof can tell that you left a file out of the list.
 
-About a scan across rotations, if the files stay as they are during it:
+If the files have different names, and stay as they are during the scan:
 
 - It never succeeds from a checkpoint that has passed a line unless one of the files fits.
-- Among the distinct files, the place is the oldest if no line has been passed. Otherwise it's a file that fits, and if another fits too, it's the remembered one. The place is called lost only if none fits, and ambiguous only if several do and the remembered one doesn't. That failure names each file that fits.
+- The place is the oldest file if no line has been passed. Otherwise it's a file that fits, and if another fits too, it's the remembered one.
+- The place is called lost only if no file fits. It's called ambiguous only if several do and the remembered one doesn't, and that failure names each file that fits.
 - From the place on, the findings are exactly those due for the lines that were passed, each once and in order, with their files' names and line numbers, and with one notice for the torn end of each file that was left. History and the watched keys' current values carry over.
 - The alerts are those that one log of the same complete lines would give, apart from names and line numbers.
 - A file is left only once a line of a newer one has been passed, and no complete record is left behind, unless the report says that its batch was full. The next checkpoint fits the file that the scan ended in.
 - From a place that fits, no file is refused as rewritten.
 
-And whatever the files do:
+Whatever the files do:
 
 - An empty list is refused, and no other is refused as empty.
 - It doesn't succeed once the registry has failed, and doesn't panic, unless the registry does or memory runs out.
 - A batch has fewer than `batch_size` + 131,072 findings, plus one for each file from the place on.
-- Accepting a gap keeps all the history, and leaves no line passed and no current value known. The demo only does it if it's asked to.
+- Accepting a gap keeps all the history, and leaves no line passed and no current value known.
 
-Finding the place and scanning on from it are proved separately. That they're joined up, and given the right files, is only tested.
+### The demo
 
-The compiler checks that the registry changes nothing, though it may print or log.
+- A run only succeeds if its last batch didn't stop early.
+- It only accepts a gap if it's asked to.
+
+That doesn't prove that the demo misses nothing. Reading its options, choosing the files for each batch and printing the findings are only tested, and REVIEWS.md has a case in which it misses a file.
 
 ## What's checked at run time
 
 A scan compares the log with the last 4 KB that were examined: at its start, after each read and at its end. So it doesn't notice an edit further back, a new log that has the same 4 KB in that place, or a cut in the part that it hasn't read yet. Between scans it only keeps their CRC-32, which catches accidents but not forgery.
 
-A scan across rotations does that in each file. It also notes the first lines of the newest file that has any, and fails with `LogRewritten` if it gets there and they've changed, as after a copy and truncate meanwhile.
+A scan across rotations does that in each file. It also notes up to 4 KB of the early lines of the newest file that has any, and fails with `LogRewritten` if it gets there and they've changed, as after a copy and truncate meanwhile. It does that for no other file.
 
 ## What's only tested
 
@@ -194,6 +211,6 @@ A scan across rotations does that in each file. It also notes the first lines of
 - That a checkpoint from an earlier version loads, with no current value known.
 - That a checkpoint remembers the right file, and that a file that's given twice counts once, in its first position.
 - That a run of resumed scans across rotations reports what one would, also while a writer appends or rotates. The proofs cover one such scan at a time.
-- In a scan across rotations, how often the registry is asked, and forgetting the current values of keys that aren't watched.
+- In a scan across rotations, that it can't spin, how often the registry is asked, and forgetting the current values of keys that aren't watched.
 - That a log without stamps is scanned about as fast as before they were read, which was only timed by hand.
 - The wording of findings, that they're safe to print, and the rest of the demo.
