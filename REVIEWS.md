@@ -49,3 +49,81 @@ These are noisy or costly:
 - Pipes, devices, folders, links, odd file names, damaged checkpoints, the log as its own checkpoint, output added to the log itself, and a full or closed output.
 - A 300 MB value, 10 million unreadable lines, and 3,000 rotated files.
 - README.md's two programs, built in a new project. A caller with odd keys, two files of one name, up to 200,000 watched keys, and batches from 1 up.
+
+## 2027-01-07, of 9bcac49
+
+A second review of the same code, which looked where the first didn't. It found three more bugs, all in the demo with `--rotated`, and none in the package itself. Each script starts in an empty folder.
+
+### Bug: the demo skips records if a rename drops its place between batches, and the next file starts alike
+
+A writer keeps restating a rejected value, without stamps. The demo is working through that backlog, and its pager is slow. The log is then rotated by renaming.
+
+    { yes tls=1.0 | head -150000; echo mode=debug; } > log.1
+    yes tls=1.0 | head -150000 > log
+    demo log checkpoint --rotated 1 | {
+      sleep 1
+      mv log.1 log.2; mv log log.1; : > log
+      cat
+    } > out
+    demo log checkpoint --rotated 1 >> out
+    grep -c tls out; grep mode out
+
+- **The right answer** is 300,000 alerts on `tls`, with `log.1 line 150001: mode = "debug" was rejected` halfway. NOTES.md's last line says that if the demo's place has been rotated out of the list between batches, "it goes on in the files that it still has open". README.md's limit on a wrong file that fits applies "once the right one is gone", but the demo had the right one open.
+- **What it did:** it printed 150,000 alerts on `tls` and none on `mode`. Both runs exited with 0, and reported no gap.
+- It happened on every try. All the alerts come if `log` has `tls=1.1` instead, or if the two files' lines have different stamps.
+
+### Bug: the demo abandons its backlog if none of the files exists between batches
+
+The log is renamed during a run, and the writer hasn't made a new one yet.
+
+    { seq 150000 | sed 's/^/workers=x/'; echo tls=1.0; } > log
+    demo log checkpoint --rotated 0 | { sleep 1; mv log log.1; cat; } > out
+    echo mode=a > log
+    demo log checkpoint --rotated 0
+
+- **The right answer** is all 150,001 alerts from the first run, by the same line of NOTES.md. They do all come if an empty `log` is made straight after the `mv`.
+- **What it did:** it printed 101,150 of them, and exited with 1 and `there are no log files to scan`. The second run failed with a lost place. So the loss isn't silent, but no run with those options gives the other alerts, not even with `--accept-gap`.
+
+### Bug: two rotations while the demo opens its files take it back to an older file
+
+This needs a run to stall between two opens for as long as two rotations take, so it's by far the least likely. Here strace stalls it.
+
+    echo tls=1.0 > log.1; echo tls=1.2 > log
+    demo log checkpoint --rotated 2
+    strace -o /dev/null -P log.2 -e inject=openat2:delay_enter=2s demo log checkpoint --rotated 2 &
+    sleep 1
+    mv log.1 log.2; mv log log.1; echo mode=a > log
+    mv log.2 log.3; mv log.1 log.2; mv log log.1; echo mode=b > log
+    wait
+    demo log checkpoint --rotated 2
+
+- **The right answer** is no finding after the first run, and no failure. The place's file is in the list throughout, and rules 2 and 11 in NOTES.md say that the place only moves forward, "even if the files are renamed" during a run.
+- **What it did:** the second run printed `log.1 line 1: tls = "1.0" was rejected` again, and then a false `log.1 line 1: tls = "1.0" was repeated`, and exited with 0. The third failed with a lost place.
+- README.md's `open_files` opens them in the same way, and says that opening one twice "does no harm". Only the demo was tried.
+
+### For the owner to decide
+
+These are gaps that the first review didn't list. Each was tried.
+
+These lose an alert without a word:
+
+1. **README.md's program for rotations loads its checkpoint after opening the files.** A copy that's made in between is missed, as README.md warns, but the example makes that window as long as the load. With 5 million values in the history and the place in `settings.log.1`, a copy and truncate 0.2 s into a run lost the `tls=1.0` in the copy. The demo loads first.
+2. **A pager that dies.** After `demo log checkpoint | { sleep 1; exit 1; }`, the alert never comes again.
+3. **A key that only looks like a watched one.** `tls=1.0` gives no finding with a no-break space, a zero-width space, a vertical tab or a color code against the key, nor after a space and a byte-order mark. Nor do `"tls"=1.0` and `TLS=1.0`.
+4. **An upgrade from before stamps.** If that version passed `tls=1.2` and `10:00 tls=1.3`, then `10:01 tls=1.2` raises no repeat.
+
+These are noisy or costly:
+
+5. **Two copies that fit stop the demo for days.** With a nightly copy and truncate, let the log have just `tls=1.2` on two days running, with a run after each write and each rotation. Every run then fails with `several files fit the checkpoint`, even with `--accept-gap`. With `--rotated 3`, a later `mode=debug` was only reported two rotations on.
+6. **A scan in the middle of a copy and truncate** gave a rejection twice, and two false repeats.
+7. **A hole at the start of the newest file** slows every batch of an older file's backlog. 10 million findings in `log.1` took 5 s, but 63 s with a 3 GB hole in `log`.
+8. **Keys that start with a digit or `[`,** such as `10.0.0.1:8080`, scanned about a quarter to a half slower than before stamps were read (6fe1f6f), in noisy timings of 20 million lines. Other keys were no slower. Is that "about as fast"?
+9. **A backlog needs more open files than the list has.** With 365 rotated files and a hard limit of 1,024, a run failed after its second batch. The next run finished the job.
+
+### What else was tried
+
+- An error or a kill at each of a rotated run's file calls in turn, 511 runs in all, each followed by a clean run. No alert was lost, and none came twice unless the first run failed. A run that got SIGTERM, SIGINT or SIGHUP while it printed saved nothing.
+- Every Unicode character but the zero byte and the line feed, in a value, twice, with a saved checkpoint between. Each was printed safely, read back exactly, and then found to be a repeat.
+- Checkpoints that three earlier versions saved, resumed across a rotation. Checkpoints reached through links, and log names with bad UTF-8, a line feed, or `..` after a link.
+- A caller in a new project, with eight tasks that scan the same open files at once, in batches, and a registry that reads a file and the clock, or fails. Their counts of findings matched a model's. A scan that ran out of time failed, and gave no partial report.
+- Ten registries that write, lock, run a program or read standard input. None builds.
