@@ -1,0 +1,74 @@
+// Worked examples of keys that look like a stamp, or start with one.
+
+import io
+import keywatch { Checkpoint, Watchlist }
+import system { FakeDisk }
+
+with Fs, Disk, FileInfo, FileControl = FakeDisk.new(), Registry = FakeRegistry {}
+
+port Registry {
+  accepts(key: Str, value: Str) readonly -> Bool
+}
+
+type FakeRegistry {}
+
+FakeRegistry is Registry {
+  fn accepts(self, _key: Str, value: Str) -> Bool { not value.starts_with("bad") }
+}
+
+fn findings_in(lines: [Text], keys: [Text]) -> List<Text> {
+  Fs.write_file("log", lines.join("\n") + "\n")
+  report = keywatch.scan(io.open("log"), Checkpoint(), Watchlist(keys), Registry.accepts)
+  report.findings.map(finding => "{finding}")
+}
+
+test "a watched key alerts, though it looks like a stamp or starts with one" {
+  lines: List<Text> = [
+    "10.0.0.1:80 = up",
+    "10.0.0.1:80 = bad",
+    "10:00 10.0.0.1:80=up",
+    "10.0.0.1:80 weight=bad",
+    "02:00 backup = on",
+    "[10:01] 02:00 backup=off",
+    "02:00 backup=on",
+  ]
+
+  expect findings_in(lines, ["10.0.0.1:80", "10.0.0.1:80 weight", "02:00 backup"]) == [
+    `line 2: 10.0.0.1:80 = "bad" was rejected`,
+    `line 3: 10.0.0.1:80 = "up" was repeated`,
+    `line 4: 10.0.0.1:80 weight = "bad" was rejected`,
+    `line 7: 02:00 backup = "on" was repeated`,
+  ]
+}
+
+test "an unwatched key that looks like a stamp is ignored" {
+  lines: List<Text> = [
+    "10.0.0.2:80 = up",
+    "10:00 =on",
+    "[10:00] =",
+    "2027-01-07 10:00 = on",
+    "=on",
+    "10:00 ",
+    "10:00 tls = bad",
+  ]
+
+  expect findings_in(lines, ["tls"]) == [
+    "line 5: not a readable key=value record",
+    "line 6: not a readable key=value record",
+    `line 7: tls = "bad" was rejected`,
+  ]
+}
+
+test "a watched key keeps its stamp, even if the key after the stamp is watched too" {
+  lines: List<Text> = [
+    "02:00 backup=a",
+    "03:00 backup=b",
+    "backup=a",
+    "03:00 02:00 backup=b",
+    "04:00 backup=b",
+  ]
+
+  expect findings_in(lines, ["backup", "02:00 backup"]) == [`line 5: backup = "b" was repeated`]
+  expect Registry.accepts.calls.map(call => call.args.key)
+    == ["02:00 backup", "backup", "backup", "02:00 backup", "backup"]
+}
