@@ -106,6 +106,19 @@ pub proof fn watched_key_is_found(key: Text, value: Text, watched: Watchlist) {
   claim meaning(key.bytes + ['='] + value.bytes, watched) == :change(key, value.trim())
 }
 
+// Padding a key changes nothing, whatever it looks like and whether or not it's watched.
+pub proof fn padding_changes_no_record(
+  lead: [u8],
+  key: [u8],
+  space: [u8],
+  value: [u8],
+  watched: Watchlist,
+) {
+  require without_lead(lead).size == 0, is_watchable(key), every byte in space { byte.is_space() }
+  claim meaning(lead + key + space + ['='] + value, watched)
+    == meaning(key + ['='] + value, watched)
+}
+
 // A timestamp or a word in front of a watched key never makes its record vanish without a word.
 // The prefix needn't be text.
 pub proof fn prefix_hides_no_record(

@@ -1,6 +1,6 @@
 // The log's format, and the choice of which keys matter.
 
-import ./stamps { gaps, has_stamp, stamp_end, stamp_size }
+import ./stamps { gaps, stamp_end, stamp_size }
 
 const byte_order_mark = "\u{feff}"
 
@@ -149,5 +149,4 @@ pub spec fn is_watchable(key: [u8]) -> Bool {
     and not key[0].is_space()
     and not key[key.size - 1].is_space()
     and not key.starts_with("\u{feff}")
-    and every size: Int { not has_stamp(key, size) }
 }
