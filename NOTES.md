@@ -1,7 +1,7 @@
 # Notes
 
 ## Open questions about the spec
-- Does anyone watch a key that starts with a stamp and a space, such as `10:00 backup` or `10.0.0.1:80 weight`? A stamp is no part of a key, so no record can have such a key any more. It's refused when the watchlist is made, since it would otherwise silently watch nothing.
+None.
 
 ## Rules that must always hold
 1. Each complete record is examined exactly once, however often I stop and resume, unless I accept a gap. With the same watchlist, where I stop and resume changes no finding.
@@ -17,7 +17,7 @@
 11. Within README.md's limits on rotation, each complete record is examined exactly once and in order, wherever I stop, even if the files are renamed or the writer moves to a new one during a run.
 12. Rotation loses no history. I get the alerts that one log of the same complete lines would give, apart from file names and line numbers.
 13. A scan never passes a lost place unless I accept the gap, as far as the last 4 KB can tell.
-14. Putting a stamp in front of an unstamped record changes none of its findings.
+14. A watched key's records alert me, whatever the key looks like. Putting a stamp in front of an unstamped record changes none of its findings, unless the stamp and key together are a watched key.
 15. A log without stamps is scanned about as fast as it would be if stamps weren't read.
 
 ## Other rules
@@ -25,8 +25,7 @@
 - A torn record with the next one joined straight to it, as in `color=retls=1.0`, is one record.
 - A record is cut at its first `=`, and its value may be empty. ASCII space around the key and the value is dropped, which includes the CR of a CR LF, and so is a byte-order mark at the start of a line.
 - A stamp is dropped with all the spaces and tabs after it, and the rest is read as a whole line, so it may start with a byte-order mark too. That makes one exception to rule 14: a record that starts with spaces or tabs and then a mark has the mark in its key, but not once it's stamped.
-- Only one stamp is dropped. A second counts as part of the key, so `10:00 10:01 color=red` is ignored unless `color` is watched.
-- A key that looks like a stamp needs its `=` straight after it. `10:00=on` is a record of `10:00`, but `10:00 = on` is a stamp and no key, and so is unreadable.
+- Only one stamp is dropped. A second counts as part of the key, so `10:00 10:01 color=red` is ignored unless `color`, `10:01 color` or `10:00 10:01 color` is watched.
 - Apart from what's dropped, keys and values are compared byte for byte, so `On` isn't `on`, and `1.0` isn't `1`.
 - Lines are numbered from 1 in each file, and blank ones count but are otherwise ignored.
 - A line is unreadable if it has no `=` or no key, if it gives a watched key a value that isn't UTF-8, or if it has a zero byte anywhere, as after a crash or in UTF-16. It's also unreadable if its key isn't watched, but the part of that key after its last space or tab is.
@@ -35,7 +34,7 @@
 - A key's current value isn't known in a checkpoint that an earlier version saved without one, after a gap, or once a scan has passed any line without watching that key, even a blank or unreadable one. Any value in its history is then a repeat, and its next record makes it known again.
 - A value that's rejected and repeated raises two alerts, the rejection first. A rejected value counts as one that the key held.
 - An alert is shown on one line, with its value as a JSON string. Control characters, line separators and marks that change the text's direction are escaped.
-- A key that no record could have, such as an empty one, `a=b`, `10:00 a` or one with a zero byte, is refused when the watchlist is made.
+- A key that no record could have, such as an empty one, `a=b` or one with a zero byte, is refused when the watchlist is made.
 - A key has history only from while it was watched. One that's taken off the watchlist keeps the history that it had, in case it's put back.
 - A new checkpoint has no history.
 - A log is recognized by the last 4 KB before the offset, so a replacement that matches there is taken for it.

@@ -58,7 +58,9 @@ A record may have a *stamp* in front of it. There's nothing to switch on, one lo
 
 - A date and a time each start with a digit, and have only digits and the characters `-/:.,+TZ`. A time has at least one colon, and a date has none, so `2027-01-07T10:00:00Z` counts as a time. Nothing checks that they're real, or in order.
 - The stamp comes first on the line, after any byte-order mark and space, and is followed by at least one space or tab. The rest is read as a whole line would be, but can't have a second stamp. A stamp with nothing after it is unreadable.
-- The stamp is no part of the key or the value, and findings don't show it. So a watchlist refuses a key that starts with a stamp and a space or tab, such as `10:00 backup`, with `InvalidKey`.
+- The stamp is no part of the key or the value, and findings don't show it.
+- A key may look like a stamp, or start with one. If all that a line has before its `=`, without its padding, is a watched key, no stamp is dropped. So `02:00 backup=on` is a record of `02:00 backup` where that's watched, even if `backup` is too, and so is `03:00 02:00 backup=on`.
+- A stamp with nothing but space between it and the `=` is the key, watched or not, as in `10.0.0.1:80 = up`.
 - Any other prefix counts as part of the key, as described above. That includes `1767780000`, `2027-01-07` alone and `Jan 7 10:00:00`.
 - Stamped lines that an earlier version passed aren't examined again, so their values aren't in a key's history, and didn't change its current value.
 
@@ -136,9 +138,10 @@ The claims are on `scan` and `Watchlist.new`, and in stamps.stet, rotation.stet,
 
 These hold for both kinds of scan.
 
-- A watchlist refuses only a key that's empty, has an `=`, a line feed or a zero byte in it, has space at either end, or starts with a byte-order mark, or with a stamp and a space or tab. Any other key is recognized in its `key=value` record, if the value is UTF-8 and has no zero byte.
+- A watchlist refuses only a key that's empty, has an `=`, a line feed or a zero byte in it, has space at either end, or starts with a byte-order mark. Any other key is recognized in its `key=value` record, whatever it looks like, if the value is UTF-8 and has no zero byte.
+- Space around such a key, or a byte-order mark at the start of its line, changes nothing, whether or not it's watched.
 - Exactly the forms above are taken for stamps.
-- Putting a stamp in front of an unstamped record changes none of its findings, nor any later line's. That leaves out a record that starts with spaces or tabs and then a byte-order mark, since those can't be told from the space after the stamp.
+- Putting a stamp in front of an unstamped record changes none of its findings, nor any later line's, unless the stamp and key together are a watched key. That leaves out a record that starts with spaces or tabs and then a byte-order mark, since those can't be told from the space after the stamp.
 - A complete line with a zero byte anywhere in it, as a crash can leave, is reported as unreadable, and never taken for a record.
 - A prefix, as in `export tls=1.0`, never makes a scan ignore a watched `key=value`. The line is read as a record or reported as unreadable. This needs a key with no space or tab in it, and a prefix that has no `=` and ends in a space or a tab. So `level=info tls=1.0` can still hide `tls`.
 - A checkpoint that's saved as JSON loads as the same one, whatever keys and values it holds.

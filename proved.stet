@@ -5,7 +5,7 @@ import io
 import json
 import ./keywatch { BatchSize, Checkpoint, Report, RotatedReport, Watchlist }
 import ./progress { Progress }
-import ./records { is_watchable, meaning, name_in, without_lead }
+import ./records { is_watchable, is_watched, meaning, name_in, without_lead, without_padding }
 import ./rotation_rules {
   NamedEvent, Part, at_line, due_after, due_before, first_count, first_offset, in_file,
   is_scan_across, lines_before, lines_in, torn_notice,
@@ -117,6 +117,13 @@ pub proof fn padding_changes_no_record(
   require without_lead(lead).size == 0, is_watchable(key), every byte in space { byte.is_space() }
   claim meaning(lead + key + space + ['='] + value, watched)
     == meaning(key + ['='] + value, watched)
+
+  padded = lead + key + space
+  stamp_lemmas.lead_is_plain(lead)
+  prove (padded + ['='] + value).cut('=') == (padded, some(value))
+  prove (key + ['='] + value).cut('=') == (key, some(value))
+  stamp_lemmas.padding_is_dropped(lead, key, space)
+  prove name_in(padded, watched) == name_in(key, watched)
 }
 
 // A timestamp or a word in front of a watched key never makes its record vanish without a word.
@@ -136,39 +143,41 @@ pub proof fn prefix_hides_no_record(
   prove (before + ['='] + value).cut('=') == (before, some(value))
 
   // The key is either the whole name or its last word.
-  stamp_lemmas.name_keeps_word(before, key.bytes)
-  name = name_in(before)
+  stamp_lemmas.name_keeps_word(before, key.bytes, watched)
+  name = name_in(before, watched)
   at = name.size - key.size - 1
   prove at >= -1 and name[at + 1..] == key.bytes
   prove at == -1 or name[at] is ' ' | '\t'
 }
 
-// Putting a stamp in front of an unstamped record doesn't change what it means. `lead` is any
-// byte-order mark and space before the stamp.
+// Putting a stamp in front of an unstamped record doesn't change what it means, unless the stamp
+// and the key together are a watched key. `lead` is any byte-order mark and space before the stamp,
+// and `key` has the record's own padding.
 pub proof fn stamp_changes_no_record(
   lead: [u8],
   stamp: [u8],
   gap: [u8],
-  record: [u8],
+  key: [u8],
+  value: [u8],
   watched: Watchlist,
 ) {
+  spec record = key + ['='] + value
+
   require without_lead(lead).size == 0, is_stamp(stamp), is_gap(gap)
-  require record.has('='), not is_stamped(record)
+  require not key.has('='), without_lead(key).size > 0, not is_stamped(key, watched)
+  require not is_watched(without_padding(stamp + gap + key), watched)
 
   // Space before a byte-order mark couldn't be told from the space after the stamp.
-  require not has_indented_mark(record)
+  require not has_indented_mark(key)
 
   claim meaning(lead + stamp + gap + record, watched) == meaning(record, watched)
 
-  (before, after) = record.cut('=')
-  if after is some(value) {
-    stamp_lemmas.lead_is_plain(lead)
-    stamp_lemmas.stamp_is_plain(stamp)
-    front = lead + stamp + gap
-    prove (front + record).cut('=') == (front + before, some(value))
-    stamp_lemmas.cutting_adds_no_prefix(before, value)
-    stamp_lemmas.stamp_changes_no_name(lead, stamp, gap, before)
-  }
+  stamp_lemmas.lead_is_plain(lead)
+  stamp_lemmas.stamp_is_plain(stamp)
+  front = lead + stamp + gap
+  prove record.cut('=') == (key, some(value))
+  prove (front + record).cut('=') == (front + key, some(value))
+  stamp_lemmas.stamp_changes_no_name(lead, stamp, gap, key, watched)
 }
 
 // Findings depend only on what the lines mean, so a stamp changes none, then or on a later line.

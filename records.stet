@@ -4,8 +4,10 @@ import ./stamps { gaps, stamp_end, stamp_size }
 
 const byte_order_mark = "\u{feff}"
 
-// The keys that may cause alerts.
-pub type Watchlist { keys: Set<Text> }
+// The keys that may cause alerts. Few start with a stamp, and knowing that none does saves a lookup
+// for each stamped line.
+pub type Watchlist { keys: Set<Text>, has_stamped_key: Bool }
+  claim @has_stamped_key or every key in @keys { stamp_end(key, key.size) is none }
 
 // No record could have this key, so watching it would silently watch nothing.
 pub data InvalidKey { key: Text }
@@ -14,8 +16,8 @@ pub InvalidKey is Shown {
   fn text(self) -> Text { "no record can have the key \"{@key}\"" }
 }
 
-// Fails if a key is empty, has an `=`, a line feed or a zero byte in it, or has space, a
-// byte-order mark or a stamp that a record would lose.
+// Fails if a key is empty, has an `=`, a line feed or a zero byte in it, or has space or a
+// byte-order mark that a record would lose.
 pub fn Watchlist.new(keys: [Text]) -> Watchlist fails InvalidKey {
   claim succeeds == every key in keys { is_watchable(key) }
   claim if succeeds {
@@ -23,7 +25,7 @@ pub fn Watchlist.new(keys: [Text]) -> Watchlist fails InvalidKey {
   }
 
   if keys.first_where(key => not is_possible_key(key)) is some(key) { fail InvalidKey { key } }
-  Watchlist { keys: Set.of(keys) }
+  Watchlist { keys: Set.of(keys), has_stamped_key: keys.any(key => stamp_size(key) is not none) }
 }
 
 pub fn Watchlist.has(self, key: Str) -> Bool { @keys.has(key) }
@@ -35,7 +37,7 @@ fn is_possible_key(key: Str) -> Bool {
     and not key.has('=')
     and not key.has('\n')
     and not key.has(0)
-    and key_in(key) == key.bytes
+    and unpadded(key) == key.bytes
 }
 
 // What one line of the log means to someone who watches certain keys.
@@ -55,7 +57,7 @@ pub inline fn read_line(line: [u8], watched: Watchlist) -> Line {
 
   (before, after) = line.cut('=')
   value_bytes = after else return if unpadded(before).is_empty() { :ignored } else { :unreadable }
-  key_bytes = key_in(before)
+  key_bytes = key_in(before, watched)
   if key_bytes.is_empty() { return :unreadable }
 
   key = key_bytes.utf8() else return unwatched_line(key_bytes, watched)
@@ -74,18 +76,22 @@ fn unwatched_line(key: [u8], watched: Watchlist) -> Line {
 }
 
 // The key in what a line has before its `=`. A stamp has no `=`, so all of it is in that part.
-inline fn key_in(before: [u8]) -> [u8] {
-  claim result == name_in(before)
+inline fn key_in(before: [u8], watched: Watchlist) -> [u8] {
+  claim result == name_in(before, watched)
 
-  text = unpadded(before)
-  prove text == without_lead(before)
-  size = stamp_size(text) else return text.trim_end()
-  unpadded(text[text.skip(size, gaps)..]).trim_end()
+  // With its padding gone, a stamp that has nothing after it isn't one, and so is the key.
+  whole = unpadded(before)
+  prove whole == without_padding(before)
+  size = stamp_size(whole) else return whole
+  prove stamp_end(whole, whole.size) == size
+  prove watched.has_stamped_key or not is_watched(whole, watched)
+  if watched.has_stamped_key and whole.utf8() is some(key) and watched.has(key) { return whole }
+  prove whole[whole.skip(size, gaps)..] == after_gap(whole[size..])
+  unpadded(whole[whole.skip(size, gaps)..])
 }
 
 // Some Windows tools begin a file with a byte-order mark, which would otherwise hide its first key.
-// Space at the end is kept, since it may be what follows a stamp.
-fn unpadded(text: [u8]) -> [u8] { (text.strip_prefix(byte_order_mark) else text).trim_start() }
+fn unpadded(text: [u8]) -> [u8] { (text.strip_prefix(byte_order_mark) else text).trim() }
 
 // A `Line`, for claims.
 pub spec type Meaning = change(key: Text, value: Text) | ignored | unreadable
@@ -99,7 +105,7 @@ pub spec fn meaning(line: [u8], watched: Watchlist) -> Meaning {
 
   (before, after) = line.cut('=')
   rest = after else return if without_lead(before).size == 0 { :ignored } else { :unreadable }
-  name = name_in(before)
+  name = name_in(before, watched)
   if name.size == 0 { return :unreadable }
 
   unwatched: Meaning = if ends_in_watched_key(name, watched) { :unreadable } else { :ignored }
@@ -118,13 +124,21 @@ pub spec fn without_lead(text: [u8]) -> [u8] {
 
 pub spec fn after_gap(text: [u8]) -> [u8] { text.trim_start_chars(ascii_set(" \t")) }
 
-// What a line has before its `=`, without its padding or its first stamp.
-pub spec fn name_in(before: [u8]) -> [u8] {
-  text = without_lead(before)
-  if stamp_end(text, text.size) is some(end) {
-    without_lead(after_gap(text[end..])).trim_end_chars(spaces)
+pub spec fn without_trail(text: [u8]) -> [u8] { text.trim_end_chars(spaces) }
+pub spec fn without_padding(text: [u8]) -> [u8] { without_trail(without_lead(text)) }
+
+pub spec fn is_watched(text: [u8], watched: Watchlist) -> Bool {
+  text.utf8() is some(key) and watched.includes(key)
+}
+
+// What a line has before its `=`, without its padding. Unless that's a watched key, it also loses
+// its first stamp, if there's more after that.
+pub spec fn name_in(before: [u8], watched: Watchlist) -> [u8] {
+  whole = without_padding(before)
+  if not is_watched(whole, watched) and stamp_end(whole, whole.size) is some(end) {
+    without_padding(after_gap(whole[end..]))
   } else {
-    text.trim_end_chars(spaces)
+    whole
   }
 }
 

@@ -56,8 +56,15 @@ test "a stamp is no part of the key or the value" {
 }
 
 test "a stamp with no record after it is unreadable" {
-  expect read(each("10:00", "[10:00]") + each("", " ", " \r", " \u{feff}", " mode", " =1", " = 1"))
+  expect read(each("10:00", "[10:00]") + each("", " ", " \r", " \u{feff}", " mode", " \u{feff}=1"))
     == :unreadable
+}
+
+test "a stamp with only space before the equals sign is the key, watched or not" {
+  key: Text = each("10:00", "[10:00]", "2027-01-07 10:00")
+  line = each("", "\u{feff} ", "10:01 ") + key + each(" ", "\t", " \r ") + "="
+  expect read(line + each("", "1", " 1")) == :ignored
+  expect read_line(line, Watchlist([key])) == :change(key, "")
 }
 
 test "a second stamp, or a word after the first, is part of the key" {
@@ -71,9 +78,10 @@ test "a key may look like a stamp, if no space or tab follows that" {
   expect read_line(each("", "10:01 ") + "{key}=1", Watchlist([key])) == :change(key, "1")
 }
 
-test "a key that starts with a stamp can't be watched, since its records would lose that" {
-  key: Text = each("10:00 a", "[10:00]\ta", "2027-01-07 10:00 a", "10:00 10:01")
-  expect Watchlist(["mode", key]) fails InvalidKey { .. }
+test "a watched key may start with a stamp, and have another in front" {
+  key: Text = each("10:00 a", "[10:00]\ta", "2027-01-07 10:00 a", "10:00 10:01", "10:00 mode")
+  line = each("", "\u{feff} ", "10:01 ") + key + each("=1", " = 1")
+  expect read_line(line, Watchlist(["mode", key])) == :change(key, "1")
 }
 
 test "a key that no record could have can't be watched" {

@@ -1,6 +1,9 @@
 // Facts that the proofs about stamps and other prefixes need.
 
-import ./records { after_gap, is_watchable, name_in, without_lead }
+import ./records {
+  Watchlist, after_gap, is_watchable, is_watched, name_in, without_lead, without_padding,
+  without_trail,
+}
 import ./stamps { has_stamp, is_stamp, stamp_end }
 
 // Whether the key is all of the text, or ends it after a space or a tab.
@@ -15,11 +18,12 @@ proof fn lead_leaves_word(text: [u8], key: [u8]) {
 }
 
 // Dropping the padding and a stamp takes nothing from the last word.
-pub proof fn name_keeps_word(before: [u8], key: [u8]) {
+pub proof fn name_keeps_word(before: [u8], key: [u8], watched: Watchlist) {
   require is_watchable(key), not key.has(' '), not key.has('\t'), ends_in_word(before, key)
-  claim ends_in_word(name_in(before), key)
+  claim ends_in_word(name_in(before, watched), key)
 
-  text = without_lead(before)
+  text = without_padding(before)
+  prove ends_in_word(text, key)
   if stamp_end(text, text.size) is some(end) {
     prove end < text.size - key.size
     prove ends_in_word(text[end..], key)
@@ -65,29 +69,50 @@ proof fn gap_is_dropped(gap: [u8], text: [u8]) {
   prove after_gap(gap + text) == after_gap(text)
 }
 
-pub spec fn is_stamped(line: [u8]) -> Bool {
-  any size in 0..line.size { has_stamp(without_lead(line), size) }
+pub proof fn padding_is_dropped(lead: [u8], key: [u8], space: [u8]) {
+  require without_lead(lead).size == 0, is_watchable(key), every byte in space { byte.is_space() }
+  claim without_padding(lead + key + space) == key
+
+  prove not (key + space).starts_with("\u{feff}")
+  prove without_lead(lead + key + space) == key + space
 }
 
-// What's true of the start of a record is true of its part before the `=`.
-pub proof fn cutting_adds_no_prefix(before: [u8], value: [u8]) {
-  spec record = before + ['='] + value
-
-  claim if is_stamped(before) { is_stamped(record) }
-  claim if has_indented_mark(before) { has_indented_mark(record) }
-
-  rest = before.strip_prefix("\u{feff}") else before
-  prove (record.strip_prefix("\u{feff}") else record) == rest + ['='] + value
+// Space at the end can be dropped first, or last.
+proof fn trail_goes_first(text: [u8]) {
+  claim without_padding(without_trail(text)) == without_padding(text)
+  claim has_indented_mark(without_trail(text)) == has_indented_mark(text)
 }
 
-pub proof fn stamp_changes_no_name(lead: [u8], stamp: [u8], gap: [u8], before: [u8]) {
+// Whether a line that has this before its `=` loses a stamp.
+pub spec fn is_stamped(before: [u8], watched: Watchlist) -> Bool {
+  whole = without_padding(before)
+  not is_watched(whole, watched) and any size in 0..whole.size { has_stamp(whole, size) }
+}
+
+pub proof fn stamp_changes_no_name(
+  lead: [u8],
+  stamp: [u8],
+  gap: [u8],
+  before: [u8],
+  watched: Watchlist,
+) {
   require without_lead(lead).size == 0, is_stamp(stamp), is_gap(gap)
-  require not is_stamped(before), not has_indented_mark(before)
-  claim name_in(lead + stamp + gap + before) == name_in(before)
+  require without_lead(before).size > 0,
+    not is_stamped(before, watched),
+    not has_indented_mark(before)
+  require not is_watched(without_padding(stamp + gap + before), watched)
+  claim name_in(lead + stamp + gap + before, watched) == name_in(before, watched)
 
   text = stamp + gap + before
   lead_is_dropped(lead, text)
-  prove has_stamp(text, stamp.size)
-  if stamp_end(text, text.size) is some(end) { stamp_is_unique(text, stamp.size, end) }
-  gap_is_dropped(gap, before)
+  whole = without_padding(text)
+  rest = without_trail(before)
+  prove rest.size > 0
+  prove whole == stamp + gap + rest
+  prove has_stamp(whole, stamp.size)
+  prove whole[stamp.size..] == gap + rest
+  if stamp_end(whole, whole.size) is some(end) { stamp_is_unique(whole, stamp.size, end) }
+  trail_goes_first(before)
+  gap_is_dropped(gap, rest)
+  prove name_in(before, watched) == without_padding(before)
 }

@@ -8,7 +8,17 @@ import system { FakeDisk }
 
 with Fs, Disk, FileInfo, FileControl = FakeDisk.new(), Registry = FakeRegistry {}
 
-type Key = mode | level | unwatched
+table Key       | text: Str      | is_watched: Bool {
+  mode          | "mode"         | true
+  level         | "level"        | true
+  address       | "10.0.0.1:80"  | true
+  job           | "02:00 backup" | true
+  unwatched     | "unwatched"    | false
+  other_address | "10.0.0.2:80"  | false
+}
+
+const watched_keys: List<Text> = ["mode", "level", "10.0.0.1:80", "02:00 backup"]
+
 type Value = on | off | bad | green
 
 table Stamp     | text: Str {
@@ -38,12 +48,12 @@ type Entry =
 
 fn Entry.line(self) -> Text {
   match self {
-    :record(key, value) => "{key.name}={value.name}\n"
-    :windows_record(key, value) => "{key.name} = {value.name}\r\n"
-    :record_after_crash(key, value) => "\u{0}\u{0}{key.name}={value.name}\n"
-    :record_after_torn_one(torn, key, value) => "{torn.name}=o\u{0}{key.name}={value.name}\n"
-    :record_after_stamp(stamp, key, value) => "{stamp.text}{key.name}={value.name}\n"
-    :record_after_prefix(prefix, key, value) => "{prefix.text}{key.name}={value.name}\n"
+    :record(key, value) => "{key.text}={value.name}\n"
+    :windows_record(key, value) => "{key.text} = {value.name}\r\n"
+    :record_after_crash(key, value) => "\u{0}\u{0}{key.text}={value.name}\n"
+    :record_after_torn_one(torn, key, value) => "{torn.text}=o\u{0}{key.text}={value.name}\n"
+    :record_after_stamp(stamp, key, value) => "{stamp.text}{key.text}={value.name}\n"
+    :record_after_prefix(prefix, key, value) => "{prefix.text}{key.text}={value.name}\n"
     :blank => "\n"
     :garbage => "mode\n"
   }
@@ -62,7 +72,7 @@ fn Entry.is_unreadable(self) -> Bool {
   match self {
     :record(_, _) | :windows_record(_, _) | :record_after_stamp(_, _, _) | :blank => false
     :record_after_crash(_, _) | :record_after_torn_one(_, _, _) | :garbage => true
-    :record_after_prefix(_, key, _) => key is not :unwatched
+    :record_after_prefix(_, key, _) => key.is_watched and not key.text.has(' ')
   }
 }
 
@@ -71,9 +81,9 @@ fn expected_findings(entries: [Entry]) -> List<Finding> {
   for index, entry in entries {
     if entry.is_unreadable() { found.push(:unreadable(index + 1)) }
     (key, value) = entry.change() else continue
-    if key is :unwatched { continue }
+    if not key.is_watched { continue }
 
-    alert = Alert { line_number: index + 1, key: key.name, value: value.name, reason: :rejected }
+    alert = Alert { line_number: index + 1, key: key.text, value: value.name, reason: :rejected }
     if value is :bad or (key is :level and value is :off) { found.push(:alert(alert)) }
     held = entries[..index].filter_map(earlier => earlier.change()).filter(((k, _)) => k == key)
     if held.has((key, value)) and held.last() != (key, value) {
@@ -87,8 +97,8 @@ fn expected_findings(entries: [Entry]) -> List<Finding> {
 fn expected_questions(entries: [Entry]) -> List<Text> {
   entries
     .filter_map(entry => entry.change())
-    .filter(((key, _)) => key is not :unwatched)
-    .map(((key, value)) => "{key.name}={value.name}")
+    .filter(((key, _)) => key.is_watched)
+    .map(((key, value)) => "{key.text}={value.name}")
 }
 
 port Registry {
@@ -107,7 +117,7 @@ FakeRegistry is Registry {
 // One run of a program on a timer, which keeps nothing in memory for the next.
 fn run(saved: Str) -> (List<Finding>, Text) {
   from = json.decode_saved<Checkpoint>(saved)
-  report = keywatch.scan(io.open("log"), from, Watchlist(["mode", "level"]), Registry.accepts)
+  report = keywatch.scan(io.open("log"), from, Watchlist(watched_keys), Registry.accepts)
   (report.findings, json.encode(report.checkpoint))
 }
 
@@ -163,7 +173,7 @@ test "repeats are what the model says while the watchlist changes" (rounds: List
     }
 
     Fs.write_file("log", log)
-    watched = Watchlist(round.keys.map(key => copy key.name))
+    watched = Watchlist(round.keys.map(key => copy key.text))
     from = json.decode_saved<Checkpoint>(saved)
     report = keywatch.scan(io.open("log"), from, watched, (_, _) => true)
     saved = json.encode(report.checkpoint)
@@ -250,7 +260,7 @@ fn Rotating.new() -> Rotating {
 fn Rotating.scan(edit self, batch_size: BatchSize?) -> Bool {
   files = List.filled_by(@parts.size, at => io.open("logs/{@parts.size - 1 - at}"))
   from = json.decode_saved<Checkpoint>(@saved)
-  watched = Watchlist(["mode", "level"])
+  watched = Watchlist(watched_keys)
   report = keywatch.scan_rotated(files, from, watched, Registry.accepts, batch_size)
   for found in report.findings {
     position = files.find_where(file => file.name == found.file) else panic("it names a given file")
