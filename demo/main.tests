@@ -1,5 +1,6 @@
 // Runs the demo while its log is rotated.
 
+import sim
 import system { At, FakeDisk, FakeStdout, FileAccess, OpenMode }
 
 with Fs, Disk, FileInfo, FileControl = FakeDisk.new(), Stdout, Console = FakeStdout.new()
@@ -9,7 +10,7 @@ fn path_at(age: Size) -> Path {
 }
 
 // One thing that the writer does. `shift` gives a file the next older name.
-type Step = write(Text) | shift(age: Size)
+type Step = write(Text) | shift(age: Size) | copy_and_truncate
 
 // A disk's operations can't wait, so this uses the fake's own calls, and not those of `io`.
 fn Step.perform(self) {
@@ -19,22 +20,27 @@ fn Step.perform(self) {
       renamed = Fs.rename(:path(path_at(age)), :path(path_at(age + 1)))
       expect renamed is :done | :failed(:missing)
     }
+    :copy_and_truncate => if Fs.files.get("log") is some(contents) {
+      Fs.write_file("log.1", contents)
+      Fs.write_file("log", "")
+    }
   }
 }
 
-// The writer, which takes its steps while the demo is held up.
-type Writer { steps: List<Step> }
-
-fn Writer.go_on(edit self, count: Size = Size.largest()) {
-  for _ in 0..min(count, @steps.size) { @steps.remove(0).perform() }
+// The writer takes its steps while the demo is held up.
+port Writer {
+  go_on(lookup: Lookup)
 }
 
-// A disk that holds the demo up just before it opens this file.
-type SlowToOpen { name: Text, writer: Writer }
+// The demo is about to open a file, or to ask which file has a name.
+type Lookup = open(name: Text) | stat
 
-SlowToOpen is Disk {
-  fn open(edit self, at: At, mode: OpenMode, access: FileAccess) -> Disk.open {
-    if at is :path(path) and path.display() == @name { @writer.go_on() }
+// A disk that gives the writer a turn before each lookup.
+type BusyDisk {}
+
+BusyDisk is Disk {
+  fn open(self, at: At, mode: OpenMode, access: FileAccess) -> Disk.open {
+    if at is :path(path) { Writer.go_on(:open(path.display())) }
     Disk.open(at, mode, access)
   }
 
@@ -44,9 +50,32 @@ SlowToOpen is Disk {
   forward sync_parent, unlink, keep_open, free_space, close, real_path
 }
 
+BusyDisk is Fs {
+  fn stat_path(self, at: At) -> Fs.stat_path {
+    Writer.go_on(:stat)
+    Fs.stat_path(at)
+  }
+
+  forward begin, read, write, list, list_with_stat, prefetch, mkdir, mkdir_above, rename, remove
+}
+
 fn run(rotated: Size) { check_rotated_log("log", rotated, false, "checkpoint") }
 
+fn run_beside_writer(rotated: Size) {
+  with Fs, Disk = BusyDisk {} { run(rotated) }
+}
+
 fn printed() -> List<Text> { Stdout.out.utf8_lossy().lines().map(line => copy line) }
+
+// It takes all its steps at one moment.
+type SuddenWriter { moment: Lookup, steps: List<Step> }
+
+SuddenWriter is Writer {
+  fn go_on(edit self, lookup: Lookup) {
+    if lookup != @moment { return }
+    for step in replace(edit @steps, []) { step.perform() }
+  }
+}
 
 test "two rotations while a run opens its files don't take it back to an older one" {
   Fs.write_file("log.1", "tls=1.0\n")
@@ -55,9 +84,66 @@ test "two rotations while a run opens its files don't take it back to an older o
 
   first: List<Step> = [:shift(1), :shift(0), :write("mode=a\n")]
   second: List<Step> = [:shift(2), :shift(1), :shift(0), :write("mode=debug\n")]
-  writer = Writer { steps: first + second }
-  with Disk = SlowToOpen { name: each("log.2", "log.1"), writer } { run(rotated: 2) }
+  with Writer = SuddenWriter { moment: :open(each("log.2", "log.1")), steps: first + second } {
+    run_beside_writer(rotated: 2)
+  }
+
   run(rotated: 2)
   expect printed()
     == [`log.1 line 1: tls = "1.0" was rejected`, `log line 1: mode = "debug" was rejected`]
+}
+
+// It takes any number of steps at any moment, and may stop partway through a rotation.
+type UnevenWriter { steps: List<Step> }
+
+UnevenWriter is Writer {
+  fn go_on(edit self, lookup: Lookup) {
+    if Sim.below(4) > 0 { return }
+    for _ in 0..Sim.below(@steps.size + 1) {
+      // README.md's limits leave out a copy that's made once the files are open.
+      if lookup is :stat and @steps[0] is :copy_and_truncate { return }
+      @steps.remove(0).perform()
+    }
+  }
+}
+
+// A rotation, and how many records the writer adds after it.
+data Rotation { by_copying: Bool, record_count: RecordCount }
+
+type RecordCount = Int where 0 <= it <= 2
+type Rotations = List<Rotation> where it.size <= 4
+
+// The alerts so far, without the file and the line that each of them names.
+fn alerts() -> List<Text> {
+  printed().map(line => copy (line.cut_text(": ").1 else line))
+}
+
+fn rejections_up_to(count: Size) -> List<Text> {
+  List.filled_by(count, index => "workers = \"x{index + 1}\" was rejected")
+}
+
+test "each record alerts once and in order, however the files move while runs open them" (
+  rotations: Rotations,
+) {
+  Fs.write_file("log.1", "workers=x1\n")
+  Fs.write_file("log", "workers=x2\n")
+  var steps = List<Step>(), written = 2
+  for done, rotation in rotations {
+    for age in reverse 1..done + 2 { steps.push(:shift(age)) }
+    steps.push(if rotation.by_copying { :copy_and_truncate } else { :shift(0) })
+    for _ in 0..rotation.record_count {
+      written += 1
+      steps.push(:write("workers=x{written}\n"))
+    }
+  }
+
+  // The oldest file ends up under the last name in the list.
+  rotated = rotations.size + 1
+  with Writer = UnevenWriter { steps } {
+    for _ in 0..3 { run_beside_writer(rotated) }
+    for step in Writer.steps { step.perform() }
+  }
+
+  run(rotated)
+  expect alerts() == rejections_up_to(written)
 }
