@@ -6,7 +6,7 @@ A Stet package that scans an append-only log of settings. It alerts when a watch
 
     stet add PATH/TO/keywatch ops/keywatch
 
-Below the package's entry in your package.stet, write `may use files.read`. It reads only the files that you pass it. If your program has a `limits` block, list the files below there too.
+Below the package's entry in your package.stet, write `may use files.read`. It reads only the files that you pass it, or name to it. If your program has a `limits` block, list the files below there too.
 
 ```stet
 import io
@@ -66,28 +66,16 @@ A record may have a *stamp* in front of it. There's nothing to switch on, one lo
 
 ## Following a log across rotations
 
-`scan_rotated` takes the log's files, oldest first, and treats them as one log, so history and current values carry over. Either kind of scan resumes from the other's checkpoint. In the program above, add this function, and change the scan:
+`scan_rotated` takes the log's files, oldest first, and treats them as one log, so history and current values carry over. Either kind of scan resumes from the other's checkpoint. In the program above, change the scan:
 
 ```stet
-// Open the newest file first. A rotation moves each file on to a name that's still to be tried, so
-// one may be opened twice, which does no harm. In the other order, one could slip past unseen.
-fn open_files() -> List<io.File> {
-  newest_first: List<Path> = ["settings.log", "settings.log.1", "settings.log.2"]
-  var files = List<io.File>()
-  for path in newest_first {
-    // Only a missing file may be skipped. Don't ask whether it exists first, since that can change.
-    file = io.open(path) catch io.Error { reason: :missing, .. } { continue }
-    files.push(file)
-  }
-
-  files.reverse()
-  files
-}
-```
-```stet
-  report = keywatch.scan_rotated(open_files(), load_checkpoint(), watched, is_expected)
+  paths: List<Path> = ["settings.log.2", "settings.log.1", "settings.log"]
+  report = keywatch.scan_rotated(
+    keywatch.open_rotated(paths), load_checkpoint(), watched, is_expected,
+  )
 ```
 
+- `open_rotated` opens the files that had those names at one moment, and skips the names that had none. If you open them one by one yourself, a rotation meanwhile can put them out of order.
 - Each finding is a `FileFinding`, which has the `finding` and the name of its `file` as you opened it. It's shown as `log.1 line 3: tls = "1.0" was rejected`. Lines are numbered from 1 in each file, and a checkpoint's offset and line count are those of its own file.
 - A file that's given twice, under any names, counts once, in its first position. An empty list fails with `NoFiles`.
 - A checkpoint that has passed no line starts at the oldest file. Any other resumes in the file that it stopped in, under any name, if that still *fits*, which means that it has the same last 4 KB before the offset. Failing that, as after a copy and truncate, it resumes in the only file that fits.
@@ -103,6 +91,7 @@ Its limits:
 - **A quiet log that's rotated while empty** loses its place once the file with its last line drops off the list, however often it's scanned, since the place only moves to a newer file that has a complete line. The scan then fails with `PlaceLost`. To avoid that, don't rotate an empty log, which is logrotate's `notifempty`. Or write a line to each new file, such as `rotated=2027-01-07T10:00:00Z` with a key that you don't watch.
 - **Writes to a file that the scan has left** are never examined. So every writer has to finish with the old file before any of them completes a line in the new one.
 - **A wrong file that fits** is taken for the right one, such as a log that was emptied in place and has the same bytes again, or another with those bytes once the right one is gone. Records may then be missed or examined twice. A copy also passes for a file of its own until the log is emptied, so don't scan in the middle of a copy and truncate.
+- **Files that keep moving** can't be put in order. `open_rotated` starts again if a name changed hands while it opened them, and fails with `FilesKeptMoving` after 100 tries. Nothing is scanned from those tries, so the next run goes on from your checkpoint.
 - **After a gap, files are examined again,** from the oldest that you give. Their rejections come again, and their values count as repeats. Leave out those that you know were finished.
 
 ## The demo
@@ -212,6 +201,7 @@ A scan across rotations does that in each file. It also notes up to 4 KB of the 
 - That a scan stops at the first read that fills its batch.
 - Refusing a damaged checkpoint.
 - That a checkpoint from an earlier version loads, with no current value known.
+- That `open_rotated` gives the files in order, however they move while it opens them.
 - That a checkpoint remembers the right file, and that a file that's given twice counts once, in its first position.
 - That a run of resumed scans across rotations reports what one would, also while a writer appends or rotates. The proofs cover one such scan at a time.
 - In a scan across rotations, that it can't spin, how often the registry is asked, and forgetting the current values of keys that aren't watched.

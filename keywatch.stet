@@ -3,7 +3,7 @@
 
 pub module
 
-part rotation
+part opening, rotation
 
 import crc
 import io

@@ -30,7 +30,7 @@ pub PlaceAmbiguous is Shown {
 }
 
 // Like `scan`, for a log that's rotated. It takes the log's files, oldest first, and treats them as
-// one log. Open them newest first, or a rotation at that moment could slip one past you.
+// one log. Get them from `open_rotated`, or a rotation at that moment could muddle their order.
 pub fn scan_rotated<E>(
   files: [io.File],
   take from: Checkpoint,

@@ -70,19 +70,10 @@ fn check_log(log: Path, checkpoint: Path) {
   }
 }
 
-// Returns the files that exist, oldest first. They're opened newest first, which is the way that a
-// rotation moves them, so one may be opened twice, but none can slip past.
-fn open_rotated(log: Path, count: Size) -> List<io.File> {
-  var files = List<io.File>()
-  for age in 0..=count {
-    // As a plain Path, log.1 would be shown as ./log.1, and couldn't be a link to another folder.
-    path = if age == 0 { log } else { system.any_path("{log.display()}.{age}") }
-    file = io.open(path) catch io.Error { reason: :missing, .. } { continue }
-    files.push(file)
-  }
-
-  files.reverse()
-  files
+// Returns LOG.N down to LOG.1, and then LOG.
+fn rotated_paths(log: Path, count: Size) -> List<Path> {
+  // As a plain Path, log.1 would be shown as ./log.1, and couldn't be a link to another folder.
+  List.filled_by(count, at => system.any_path("{log.display()}.{count - at}")) + [log]
 }
 
 fn check_rotated_log(log: Path, count: Size, accepts_gap: Bool, checkpoint: Path) {
@@ -95,7 +86,8 @@ fn check_rotated_log(log: Path, count: Size, accepts_gap: Bool, checkpoint: Path
   _lock = io.lock("{checkpoint}.lock")
 
   var from = load_checkpoint(checkpoint)
-  var files = open_rotated(log, count), earlier_files: List<io.File>? = none
+  paths = rotated_paths(log, count)
+  var files = keywatch.open_rotated(paths), earlier_files: List<io.File>? = none
   loop {
     report = keywatch.scan_rotated(
       files, from, watched, is_expected, batch_size,
@@ -120,7 +112,7 @@ fn check_rotated_log(log: Path, count: Size, accepts_gap: Bool, checkpoint: Path
     from = report.checkpoint
 
     // A copy and truncate may have made a new file meanwhile.
-    earlier_files = replace(edit files, open_rotated(log, count))
+    earlier_files = replace(edit files, keywatch.open_rotated(paths))
   }
 }
 

@@ -1,5 +1,6 @@
 // Runs the demo while its log is rotated.
 
+import keywatch { FilesKeptMoving }
 import sim
 import system { At, FakeDisk, FakeStdout, FileAccess, OpenMode }
 
@@ -91,6 +92,30 @@ test "two rotations while a run opens its files don't take it back to an older o
   run(rotated: 2)
   expect printed()
     == [`log.1 line 1: tls = "1.0" was rejected`, `log line 1: mode = "debug" was rejected`]
+}
+
+// It replaces the log during this many of a run's tries to open its files.
+type RestlessWriter { tries: Size }
+
+RestlessWriter is Writer {
+  fn go_on(edit self, lookup: Lookup) {
+    if lookup != :open("log.1") or @tries == 0 { return }
+    @tries -= 1
+    Step.shift(0).perform()
+    Step.write("tls=1.0\n").perform()
+  }
+}
+
+test "a run gives up, with nothing printed or saved, only if the files move during 100 tries" {
+  Fs.write_file("log", "tls=1.0\n")
+  with Writer = RestlessWriter { tries: 100 } {
+    expect run_beside_writer(rotated: 1) fails FilesKeptMoving {}
+  }
+
+  expect printed().is_empty() and not io.exists("checkpoint")
+  with Writer = RestlessWriter { tries: 99 } { run_beside_writer(rotated: 1) }
+  expect printed()
+    == [`log.1 line 1: tls = "1.0" was rejected`, `log line 1: tls = "1.0" was rejected`]
 }
 
 // It takes any number of steps at any moment, and may stop partway through a rotation.
