@@ -131,20 +131,61 @@ wait $!
 run; cat out >> all
 rejected_up_to all 200000
 
-# Runs the demo on two files, and runs the command $1 while it waits to print its first batch.
+# Runs the demo with the options after $1, and runs the command $1 while it waits to print its first
+# batch. Expects it to succeed.
 run_around() {
-  ../demo log state --rotated 1 --accept-gap | { read -r line; echo "$line"; $1; cat; } > all
+  change=$1
+  shift
+  { ../demo log state "$@" && : > succeeded; } |
+    { read -r line; echo "$line"; $change; cat; } > all
+  rm succeeded
 }
 
 rotate_past_the_list() { rotate; records 250011 250020 >> log; }
 begin "A run finishes a file that's rotated out of its list between batches."
 records 1 250000 >> log; rotate; records 250001 250010 >> log
-run_around rotate_past_the_list
+run_around rotate_past_the_list --rotated 1 --accept-gap
 run; cat out >> all
 rejected_up_to all 250020
 
 copy_and_go_on() { copy_and_truncate; records 150011 150020 >> log; }
 begin "A run finds the copy that a copy and truncate makes between batches."
 records 1 150010 >> log
-run_around copy_and_go_on
+run_around copy_and_go_on --rotated 1 --accept-gap
 rejected_up_to all 150020
+
+# The alerts that the first $2 records give in the file $1.
+workers_rejected() { seq "$2" | sed "s/.*/$1 line &: workers = \"x&\" was rejected/"; }
+tls_rejected() { seq "$2" | sed "s/.*/$1 line &: tls = \"1.0\" was rejected/"; }
+
+copy_over_the_backlog() { rm log.1; cp log log.1; : > log; add mode=debug; }
+for option in '' --accept-gap; do
+  begin "A run finishes its backlog, and then a copy that has taken its name ($option)."
+  records 1 150000 > log.1; add tls=1.0
+  run_around copy_over_the_backlog --rotated 1 $option
+  {
+    workers_rejected log.1 150000
+    tls_rejected log.1 1
+    echo 'log line 1: mode = "debug" was rejected'
+  } | cmp - all
+  ../demo log state --rotated 1 $option > out; printed
+done
+
+begin "A run finishes a renamed file, though the next one starts with the same lines."
+yes tls=1.0 | head -n 150000 > log
+{ cat log; echo mode=debug; } > log.1
+run_around rotate --rotated 1
+{
+  tls_rejected log.1 150000
+  echo 'log.1 line 150001: mode = "debug" was rejected'
+  tls_rejected log.1 150000
+} | cmp - all
+../demo log state --rotated 1 > out; printed
+
+begin "A run finishes its backlog when none of its names has a file any more."
+records 1 150000 >> log; add tls=1.0
+run_around 'mv log log.1' --rotated 0
+{ workers_rejected log 150000; echo 'log line 150001: tls = "1.0" was rejected'; } | cmp - all
+refused 1 'there are no log files to scan' --rotated 0
+add mode=debug
+../demo log state --rotated 1 > out; printed 'log line 1: mode = "debug" was rejected'
