@@ -4,7 +4,7 @@
 import cli
 import io
 import json
-import keywatch { Checkpoint, PlaceLost, Watchlist }
+import keywatch { BatchSize, Checkpoint, PlaceLost, Watchlist }
 import system
 
 // Prints an alert when tls, mode or workers takes an unexpected value, or goes back to an old one.
@@ -20,7 +20,7 @@ Options is cli.Cli {
 }
 
 const watched = Watchlist(["tls", "mode", "workers"]) catch _ { panic("these are valid keys") }
-const batch_size = 100_000
+const usual_batch_size = 100_000
 
 // The registry.
 fn is_expected(key: Str, value: Str) -> Bool {
@@ -63,7 +63,7 @@ fn check_log(log: Path, checkpoint: Path) {
   file = io.open(log)
   var from = load_checkpoint(checkpoint)
   loop {
-    report = keywatch.scan(file, from, watched, is_expected, batch_size)
+    report = keywatch.scan(file, from, watched, is_expected, usual_batch_size)
     deliver(report.findings, report.checkpoint, checkpoint)
     if not report.stopped_early { return }
     from = report.checkpoint
@@ -76,7 +76,13 @@ fn rotated_paths(log: Path, count: Size) -> List<Path> {
   List.filled_by(count, at => system.any_path("{log.display()}.{count - at}")) + [log]
 }
 
-fn check_rotated_log(log: Path, count: Size, accepts_gap: Bool, checkpoint: Path) {
+fn check_rotated_log(
+  log: Path,
+  count: Size,
+  accepts_gap: Bool,
+  checkpoint: Path,
+  batch_size: BatchSize = usual_batch_size,
+) {
   claim if succeeds {
     last keywatch.scan_rotated returned report and not report.stopped_early
   }

@@ -138,6 +138,11 @@ data Rotation { by_copying: Bool, record_count: RecordCount }
 type RecordCount = Int where 0 <= it <= 2
 type Rotations = List<Rotation> where it.size <= 4
 
+fn steps_to_rotate(by_copying: Bool, oldest: Size) -> List<Step> {
+  last: Step = if by_copying { :copy_and_truncate } else { :shift(0) }
+  List.filled_by(oldest, at => Step.shift(oldest - at)) + [last]
+}
+
 // The alerts so far, without the file and the line that each of them names.
 fn alerts() -> List<Text> {
   printed().map(line => copy (line.cut_text(": ").1 else line))
@@ -154,8 +159,7 @@ test "each record alerts once and in order, however the files move while runs op
   Fs.write_file("log", "workers=x2\n")
   var steps = List<Step>(), written = 2
   for done, rotation in rotations {
-    for age in reverse 1..done + 2 { steps.push(:shift(age)) }
-    steps.push(if rotation.by_copying { :copy_and_truncate } else { :shift(0) })
+    steps.append(steps_to_rotate(rotation.by_copying, oldest: done + 1))
     for _ in 0..rotation.record_count {
       written += 1
       steps.push(:write("workers=x{written}\n"))
@@ -171,4 +175,77 @@ test "each record alerts once and in order, however the files move while runs op
 
   run(rotated)
   expect alerts() == rejections_up_to(written)
+}
+
+// A log whose records each fill one read, so that a batch can end after any of them. If its files
+// are alike, each of them fits a checkpoint from any other that's no longer.
+type PaddedLog { are_alike: Bool, oldest: Size = 0, written: Size = 0 }
+
+fn PaddedLog.add(edit self, count: Size) {
+  for _ in 0..count {
+    @written += 1
+    record = "workers=x{@written}\n"
+    padding = " ".repeat(65_535 - record.size) + "\n"
+    Step.write(if @are_alike { record + padding } else { padding + record }).perform()
+  }
+}
+
+fn PaddedLog.rotate(edit self, by_copying: Bool) {
+  for step in steps_to_rotate(by_copying, @oldest) { step.perform() }
+  @oldest += 1
+}
+
+// A pager that's so slow that the log is rotated while it takes each batch. `due` is how many
+// records there were when the latest batch was scanned.
+type SlowPager { log: PaddedLog, rotated: Size, waits: List<Rotations>, due: Size = 0 }
+
+fn SlowPager.wait(edit self) {
+  @due = @log.written
+  if @waits.is_empty() { return }
+
+  // Within README.md's limits, each new file is still in the list when the wait is over, and a copy
+  // can be told from the other files.
+  next = @waits.remove(0)
+  rotations = next.first_items(@rotated + 1)
+  for done, rotation in rotations {
+    can_copy = rotations.size - done <= @rotated and not @log.are_alike
+    @log.rotate(rotation.by_copying and can_copy)
+    @log.add(rotation.record_count)
+  }
+}
+
+SlowPager is Stdout {
+  fn write_unbuffered(edit self, data: [u8], more_ms: Int) -> Stdout.write_unbuffered {
+    @wait()
+    Stdout.write_unbuffered(data, more_ms)
+  }
+
+  forward write, flush
+}
+
+type FileSizes = List<RecordCount> where it.size <= 2
+type Waits = List<Rotations> where it.size <= 4
+
+test "a run finishes its files and the newer ones, however they're rotated between its batches" (
+  older_files: FileSizes,
+  waits: Waits,
+  are_alike: Bool,
+  accepts_gap: Bool,
+) {
+  var log = PaddedLog { are_alike }
+  for record_count in older_files {
+    log.add(record_count)
+    log.rotate(by_copying: false)
+  }
+
+  log.add(3)
+  rotated = older_files.size
+  var pager = SlowPager { log, rotated, waits }
+  with Stdout = edit pager {
+    check_rotated_log("log", rotated, accepts_gap, "checkpoint", batch_size: 1)
+  }
+
+  expect alerts().size >= pager.due
+  run(rotated: pager.log.oldest)
+  expect alerts() == rejections_up_to(pager.log.written)
 }
