@@ -1,7 +1,8 @@
 # Notes
 
 ## Open questions about the spec
-None.
+- Should a run fail if every file that it has open has left the list between two batches? It goes on to the newer files, as it has to with `--rotated 0`. But it can't tell whether one came and went unseen in between, and such a file is missed without a word, like any that's left out of the list.
+- Does anything replace a log with a longer copy of itself, as rsync does? Between two batches, that can't be told from a new file that starts with the same lines. It's taken for a new file, so its alerts come twice, but none is lost.
 
 ## Rules that must always hold
 1. Each complete record is examined exactly once, however often I stop and resume, unless I accept a gap. With the same watchlist, where I stop and resume changes no finding.
@@ -14,11 +15,11 @@ None.
 8. A scan of a log that has only been added to succeeds, unless the disk or my registry fails.
 9. A checkpoint that I save and load is the same one.
 10. A complete line with a zero byte is never passed over in silence, nor taken for a record.
-11. Within README.md's limits on rotation, each complete record is examined exactly once and in order, wherever I stop, even if the files are renamed or the writer moves to a new one during a run.
+11. Within README.md's limits on rotation, each complete record is examined exactly once and in order, wherever I stop. A run that succeeds has skipped no record and examined none twice, whenever the log is rotated.
 12. Rotation loses no history. I get the alerts that one log of the same complete lines would give, apart from file names and line numbers.
 13. A scan never passes a lost place unless I accept the gap, as far as the last 4 KB can tell.
 14. A watched key's records alert me, whatever the key looks like. Putting a stamp in front of an unstamped record changes none of its findings, unless the stamp and key together are a watched key.
-15. A log without stamps is scanned about as fast as it would be if stamps weren't read.
+15. A log without stamps is scanned about as fast as it would be if stamps weren't read. Allowing for keys that look like stamps hardly slows any log.
 
 ## Other rules
 - A record is a `key=value` line that ends with a line feed, and may have a stamp in front, in one of README.md's forms. CR alone ends no line.
@@ -55,4 +56,4 @@ None.
 - A finding starts with its file's name, which isn't quoted. What isn't safe to print in it is escaped, as in a value.
 - Accepting a gap gives a checkpoint that has passed no line, keeps all the history and knows no current value.
 - The demo's `--rotated 0` follows `LOG` alone. `records may have been missed` goes to standard output, ahead of the findings.
-- The demo opens the files again for each batch. If its place has been rotated out of the list by then, it goes on in the files that it still has open.
+- A file that's renamed during a run is shown under the last name that it was opened by, so two files may be shown under one name.

@@ -83,6 +83,7 @@ A record may have a *stamp* in front of it. There's nothing to switch on, one lo
 - If none fits, it fails with `PlaceLost`. To go on, though records may have been missed, scan from `checkpoint.accept_gap()`. That has passed no line, keeps all the history, and knows no current value.
 - A file is left only once a newer one has a complete line. Any bytes after its last line feed are then reported once, as an unreadable line, and are never joined to the next file.
 - A batch counts findings across files. A failure in any file delivers nothing, and leaves your checkpoint as it was.
+- Between batches, call `files = keywatch.reopen_rotated(paths, files, report.checkpoint)`, as the demo does. It adds the files that a rotation has made since, and keeps the unfinished ones open, under their old names, even if they've left the list.
 
 Its limits:
 
@@ -90,7 +91,7 @@ Its limits:
 - **A file that's left out of the list** is missed without a word, unless the checkpoint stopped in it. List enough files to cover the longest time between scans. A copy that's made after you've opened the files is left out too, so open them again for each scan.
 - **A quiet log that's rotated while empty** loses its place once the file with its last line drops off the list, however often it's scanned, since the place only moves to a newer file that has a complete line. The scan then fails with `PlaceLost`. To avoid that, don't rotate an empty log, which is logrotate's `notifempty`. Or write a line to each new file, such as `rotated=2027-01-07T10:00:00Z` with a key that you don't watch.
 - **Writes to a file that the scan has left** are never examined. So every writer has to finish with the old file before any of them completes a line in the new one.
-- **A wrong file that fits** is taken for the right one, such as a log that was emptied in place and has the same bytes again, or another with those bytes once the right one is gone. Records may then be missed or examined twice. A copy also passes for a file of its own until the log is emptied, so don't scan in the middle of a copy and truncate.
+- **A wrong file that fits** is taken for the right one, such as a log that was emptied in place and has the same bytes again, or another with those bytes once the right one is gone. Records may then be missed or examined twice. A copy also passes for a file of its own until the log is emptied, so don't scan in the middle of a copy and truncate. If the original is removed or replaced instead, between two batches, both are examined.
 - **Files that keep moving** can't be put in order. `open_rotated` starts again if a name changed hands while it opened them, and fails with `FilesKeptMoving` after 100 tries. Nothing is scanned from those tries, so the next run goes on from your checkpoint.
 - **After a gap, files are examined again,** from the oldest that you give. Their rejections come again, and their values count as repeats. Leave out those that you know were finished.
 
@@ -106,7 +107,7 @@ demo/main.stet is a whole program for a timer, with batches. It watches `tls`, `
     $ tmp/demo tmp/log tmp/checkpoint
     line 3: tls = "1.3" was repeated
 
-With `--rotated N`, it follows `LOG.N` down to `LOG.1`, and then `LOG`. It skips those that don't exist, and fails if none does. With `--accept-gap` as well, a lost place makes it print `records may have been missed`, accept the gap and go on.
+With `--rotated N`, it follows `LOG.N` down to `LOG.1`, and then `LOG`. It skips those that don't exist, and fails if none does when it starts. If the log is rotated between its batches, it finishes the files that it began with, and then the newer ones that have those names. With `--accept-gap` as well, a lost place makes it print `records may have been missed`, accept the gap and go on.
 
     $ mv tmp/log tmp/log.1
     $ printf 'tls=1.2\ntls=1.3\n' > tmp/log
@@ -180,12 +181,14 @@ Whatever the files do:
 - A batch has fewer than `batch_size` + 131,072 findings, plus one for each file from the place on.
 - Accepting a gap keeps all the history, and leaves no line passed and no current value known.
 
+When `reopen_rotated` joins the last batch's files with those that are listed now, no file comes twice, the last batch's keep their order, and none is left out unless it's before the place and no longer listed. That's proved of their identities. Where a new file goes, and opening the files, are only tested.
+
 ### The demo
 
 - A run only succeeds if its last batch didn't stop early.
 - It only accepts a gap if it's asked to.
 
-That doesn't prove that the demo misses nothing. Reading its options, choosing the files for each batch and printing the findings are only tested, and REVIEWS.md has a case in which it misses a file.
+That doesn't prove that the demo misses nothing. Reading its options, passing the right files to each batch and printing the findings are only tested.
 
 ## What's checked at run time
 
@@ -203,7 +206,7 @@ A scan across rotations does that in each file. It also notes up to 4 KB of the 
 - That a checkpoint from an earlier version loads, with no current value known.
 - That `open_rotated` gives the files in order, however they move while it opens them.
 - That a checkpoint remembers the right file, and that a file that's given twice counts once, in its first position.
-- That a run of resumed scans across rotations reports what one would, also while a writer appends or rotates. The proofs cover one such scan at a time.
+- That a run of resumed scans across rotations reports what one would, also while a writer appends or rotates. The proofs cover one such scan at a time, and not one that has two files of one name, as `reopen_rotated` can give.
 - In a scan across rotations, that it can't spin, how often the registry is asked, and forgetting the current values of keys that aren't watched.
 - That a log without stamps is scanned about as fast as before they were read, which was only timed by hand.
 - The wording of findings, that they're safe to print, and the rest of the demo.

@@ -57,3 +57,76 @@ fn has_moved(paths: [Path], opened: [io.File?]) -> Bool {
 
   false
 }
+
+// Returns the files for the batch that goes on from `reached`, given those that the last batch
+// `held`. A rotation may have made new files since, and taken unfinished ones out of the list.
+// Those stay open, under their old names, until they're finished.
+pub fn reopen_rotated(paths: [Path], take held: List<io.File>, reached: Checkpoint) -> List<io.File>
+    fails io.Error | FilesKeptMoving uses files.read {
+  claim never uses files except [files.read]
+
+  var earlier = by_identity(held), listed = by_identity(open_rotated(paths))
+  next_order(earlier.keys(), listed.keys(), reached.file).map(identity => {
+    listed.swap_remove(identity) else earlier.swap_remove(identity) else panic("each comes once")
+  })
+}
+
+// A file that's given twice keeps its first position and name.
+fn by_identity(take files: List<io.File>) -> Map<FileIdentity, io.File> {
+  var distinct = Map<FileIdentity, io.File>()
+  for file in take files { _ = distinct.get_or_insert(identify(file), file) }
+  distinct
+}
+
+// Joins the last batch's files with those that are listed now. All are oldest first.
+fn next_order(
+  held: [FileIdentity],
+  listed: [FileIdentity],
+  place: FileIdentity?,
+) -> List<FileIdentity> {
+  proved require is_distinct(held)
+
+  // No file comes twice, and none is left out unless it's both unlisted and before the place.
+  claim is_distinct(result)
+  claim every file in result { held.has(file) or listed.has(file) }
+  claim every file in listed { result.has(file) }
+  claim every at in 0..held.size {
+    result.has(held[at]) or any later in at + 1..held.size { held[later] == place }
+  }
+
+  // The held files keep their order, so a run can't go back to an older one.
+  claim result.filter(file => held.has(file)) == held.filter(file => result.has(file))
+
+  // A new file goes just before the next one that's listed, since a copy is older than its log.
+  var order = copy held, at = held.size
+  for done, file in reverse listed {
+    invariant 0 <= at <= order.size and is_distinct(order)
+    invariant order.filter(other => held.has(other)) == held
+    invariant every other in held { order.has(other) }
+    invariant every other in listed[done..] { order.has(other) }
+    invariant every other in order { held.has(other) or listed.has(other) }
+
+    match order.find(file) {
+      some(known) => at = known
+      none => order.insert(at, file)
+    }
+  }
+
+  finished = held[..held.find_where(file => file == place) else 0]
+  next = order.filter(file => listed.has(file) or not finished.has(file))
+  prove next.filter(file => held.has(file)) == order
+    .filter(file => held.has(file))
+    .filter(file => listed.has(file) or not finished.has(file))
+  proof filter_same(
+    held,
+    file => listed.has(file) or not finished.has(file),
+    file => next.has(file),
+  )
+  next
+}
+
+spec fn is_distinct(files: [FileIdentity]) -> Bool {
+  every i in 0..files.size {
+    every j in 0..i { files[i] != files[j] }
+  }
+}

@@ -93,32 +93,23 @@ fn check_rotated_log(
 
   var from = load_checkpoint(checkpoint)
   paths = rotated_paths(log, count)
-  var files = keywatch.open_rotated(paths), earlier_files: List<io.File>? = none
+  var files = keywatch.open_rotated(paths)
   loop {
     report = keywatch.scan_rotated(
       files, from, watched, is_expected, batch_size,
     ) catch PlaceLost(lost) {
-      // Loading it again saves copying the whole history for every batch.
-      from = load_checkpoint(checkpoint)
-      if earlier_files.take() is some(still_open) {
-        // The last batch's file may have been rotated past LOG.N since then.
-        files = still_open
-      } else if accepts_gap {
-        io.write_stdout("records may have been missed\n")
-        from = from.accept_gap()
-      } else {
-        fail lost
-      }
+      if not accepts_gap { fail lost }
+      io.write_stdout("records may have been missed\n")
 
+      // Loading it again saves copying the whole history for every batch.
+      from = load_checkpoint(checkpoint).accept_gap()
       continue
     }
 
     deliver(report.findings, report.checkpoint, checkpoint)
     if not report.stopped_early { return }
     from = report.checkpoint
-
-    // A copy and truncate may have made a new file meanwhile.
-    earlier_files = replace(edit files, keywatch.open_rotated(paths))
+    files = keywatch.reopen_rotated(paths, files, from)
   }
 }
 
