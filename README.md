@@ -6,7 +6,7 @@ A Stet package that scans an append-only log of settings. It alerts when a watch
 
     stet add PATH/TO/keywatch ops/keywatch
 
-Below the package's entry in your package.stet, write `may use files.read`. It reads only the files that you pass it, or name to it. If your program has a `limits` block, list the files below there too.
+Below the package's entry in your package.stet, write `may use files.read`. It reads only the files that you pass it. If your program has a `limits` block, list the files below there too.
 
 ```stet
 import io
@@ -71,7 +71,7 @@ A record may have a *stamp* in front of it. There's nothing to switch on, one lo
 ```stet
   paths: List<Path> = ["settings.log.2", "settings.log.1", "settings.log"]
   report = keywatch.scan_rotated(
-    keywatch.open_rotated(paths), load_checkpoint(), watched, is_expected,
+    keywatch.open_rotated(paths, io.open), load_checkpoint(), watched, is_expected,
   )
 ```
 
@@ -83,7 +83,7 @@ A record may have a *stamp* in front of it. There's nothing to switch on, one lo
 - If none fits, it fails with `PlaceLost`. To go on, though records may have been missed, scan from `checkpoint.accept_gap()`. That has passed no line, keeps all the history, and knows no current value.
 - A file is left only once a newer one has a complete line. Any bytes after its last line feed are then reported once, as an unreadable line, and are never joined to the next file.
 - A batch counts findings across files. A failure in any file delivers nothing, and leaves your checkpoint as it was.
-- Between batches, call `files = keywatch.reopen_rotated(paths, files, report.checkpoint)`, as the demo does. It adds the files that a rotation has made since, and keeps the unfinished ones open, under their old names, even if they've left the list.
+- Between batches, call `files = keywatch.reopen_rotated(paths, io.open, files, report.checkpoint)`, as the demo does. It adds the files that a rotation has made since, and keeps the unfinished ones open, under their old names, even if they've left the list.
 
 Its limits:
 

@@ -14,16 +14,17 @@ pub FilesKeptMoving is Shown {
 
 // Opens the files that had these names at one moment, and skips the names that had none. Give the
 // names oldest first. The files are in the same order, which is the one that `scan_rotated` takes.
-pub fn open_rotated(paths: [Path]) -> List<io.File> fails io.Error | FilesKeptMoving
-    uses files.read {
-  claim never uses files except [files.read]
-
+// Pass `io.open`, which a package can't call itself unless its users trust it with everything.
+pub fn open_rotated(paths: [Path], open: fn(Path) -> io.File fails io.Error) -> List<io.File>
+    fails io.Error | FilesKeptMoving uses files.read {
   for _ in 0..max_tries {
     // A rotation moves each file on to a name that's still to be tried, so none slips past unseen.
     var opened = List<io.File?>()
-    for path in reverse paths { opened.push(open_if_present(path)) }
+    for path in reverse paths { opened.push(open_if_present(path, open)) }
     opened.reverse()
-    if has_moved(paths, opened) { continue }
+
+    // A lone file can't be out of order, and is worth keeping even if it has just lost its name.
+    if paths.size > 1 and has_moved(paths, opened, open) { continue }
 
     var files = List<io.File>()
     for found in take opened {
@@ -36,19 +37,18 @@ pub fn open_rotated(paths: [Path]) -> List<io.File> fails io.Error | FilesKeptMo
   fail FilesKeptMoving {}
 }
 
-fn open_if_present(path: Path) -> io.File? {
-  io.open(path) catch io.Error { reason: :missing, .. } { none }
+fn open_if_present(path: Path, open: fn(Path) -> io.File fails io.Error) -> io.File? {
+  open(path) catch io.Error { reason: :missing, .. } { none }
 }
 
-// Whether a name has gained, lost or changed its file since it was tried. The oldest name needn't
-// be looked at: it was tried last, so if the others are unchanged, this is how they all were just
-// then.
-fn has_moved(paths: [Path], opened: [io.File?]) -> Bool {
+// Whether a name has gained, lost or changed its file since it was tried. This goes newest first
+// too.
+fn has_moved(paths: [Path], opened: [io.File?], open: fn(Path) -> io.File fails io.Error) -> Bool {
   require opened.size == paths.size
 
-  for at in 1..paths.size {
-    is_unchanged = match io.stat(paths[at]) {
-      some(now) => opened[at] is some(file) and file.stat().is_same_file(now)
+  for at, path in reverse paths {
+    is_unchanged = match open_if_present(path, open) {
+      some(now) => opened[at] is some(file) and file.stat().is_same_file(now.stat())
       none => opened[at] is none
     }
 
@@ -61,11 +61,13 @@ fn has_moved(paths: [Path], opened: [io.File?]) -> Bool {
 // Returns the files for the batch that goes on from `reached`, given those that the last batch
 // `held`. A rotation may have made new files since, and taken unfinished ones out of the list.
 // Those stay open, under their old names, until they're finished.
-pub fn reopen_rotated(paths: [Path], take held: List<io.File>, reached: Checkpoint) -> List<io.File>
-    fails io.Error | FilesKeptMoving uses files.read {
-  claim never uses files except [files.read]
-
-  var earlier = by_identity(held), listed = by_identity(open_rotated(paths))
+pub fn reopen_rotated(
+  paths: [Path],
+  open: fn(Path) -> io.File fails io.Error,
+  take held: List<io.File>,
+  reached: Checkpoint,
+) -> List<io.File> fails io.Error | FilesKeptMoving uses files.read {
+  var earlier = by_identity(held), listed = by_identity(open_rotated(paths, open))
   next_order(earlier.keys(), listed.keys(), reached.file).map(identity => {
     listed.swap_remove(identity) else earlier.swap_remove(identity) else panic("each comes once")
   })

@@ -93,7 +93,7 @@ fn check_rotated_log(
 
   var from = load_checkpoint(checkpoint)
   paths = rotated_paths(log, count)
-  var files = keywatch.open_rotated(paths)
+  var files = keywatch.open_rotated(paths, io.open)
   loop {
     report = keywatch.scan_rotated(
       files, from, watched, is_expected, batch_size,
@@ -109,7 +109,7 @@ fn check_rotated_log(
     deliver(report.findings, report.checkpoint, checkpoint)
     if not report.stopped_early { return }
     from = report.checkpoint
-    files = keywatch.reopen_rotated(paths, files, from)
+    files = keywatch.reopen_rotated(paths, io.open, files, from)
   }
 }
 

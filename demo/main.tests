@@ -30,18 +30,15 @@ fn Step.perform(self) {
 
 // The writer takes its steps while the demo is held up.
 port Writer {
-  go_on(lookup: Lookup)
+  go_on(about_to_open: Str)
 }
 
-// The demo is about to open a file, or to ask which file has a name.
-type Lookup = open(name: Text) | stat
-
-// A disk that gives the writer a turn before each lookup.
+// A disk that gives the writer a turn before each open.
 type BusyDisk {}
 
 BusyDisk is Disk {
   fn open(self, at: At, mode: OpenMode, access: FileAccess) -> Disk.open {
-    if at is :path(path) { Writer.go_on(:open(path.display())) }
+    if at is :path(path) { Writer.go_on(path.display()) }
     Disk.open(at, mode, access)
   }
 
@@ -51,29 +48,20 @@ BusyDisk is Disk {
   forward sync_parent, unlink, keep_open, free_space, close, real_path
 }
 
-BusyDisk is Fs {
-  fn stat_path(self, at: At) -> Fs.stat_path {
-    Writer.go_on(:stat)
-    Fs.stat_path(at)
-  }
-
-  forward begin, read, write, list, list_with_stat, prefetch, mkdir, mkdir_above, rename, remove
-}
-
 fn run(rotated: Size) { check_rotated_log("log", rotated, false, "checkpoint") }
 
 fn run_beside_writer(rotated: Size) {
-  with Fs, Disk = BusyDisk {} { run(rotated) }
+  with Disk = BusyDisk {} { run(rotated) }
 }
 
 fn printed() -> List<Text> { Stdout.out.utf8_lossy().lines().map(line => copy line) }
 
 // It takes all its steps at one moment.
-type SuddenWriter { moment: Lookup, steps: List<Step> }
+type SuddenWriter { moment: Text, steps: List<Step> }
 
 SuddenWriter is Writer {
-  fn go_on(edit self, lookup: Lookup) {
-    if lookup != @moment { return }
+  fn go_on(edit self, about_to_open: Str) {
+    if about_to_open != @moment { return }
     for step in replace(edit @steps, []) { step.perform() }
   }
 }
@@ -85,7 +73,7 @@ test "two rotations while a run opens its files don't take it back to an older o
 
   first: List<Step> = [:shift(1), :shift(0), :write("mode=a\n")]
   second: List<Step> = [:shift(2), :shift(1), :shift(0), :write("mode=debug\n")]
-  with Writer = SuddenWriter { moment: :open(each("log.2", "log.1")), steps: first + second } {
+  with Writer = SuddenWriter { moment: each("log.2", "log.1"), steps: first + second } {
     run_beside_writer(rotated: 2)
   }
 
@@ -94,12 +82,31 @@ test "two rotations while a run opens its files don't take it back to an older o
     == [`log.1 line 1: tls = "1.0" was rejected`, `log line 1: mode = "debug" was rejected`]
 }
 
+// It takes some steps before each of a run's opens of a log's file, in turn.
+type SteadyWriter { turns: List<List<Step>> }
+
+SteadyWriter is Writer {
+  fn go_on(edit self, about_to_open: Str) {
+    if not about_to_open.starts_with("log") or @turns.is_empty() { return }
+    for step in @turns.remove(0) { step.perform() }
+  }
+}
+
+test "a copy that's made while a run opens its files isn't missed, though it's renamed too" {
+  Fs.write_file("log", "tls=1.0\n")
+  rotated: Size = each(2, 3)
+  copying: List<Step> = [:copy_and_truncate, :write("mode=debug\n")]
+  turns = [[], [], copying] + List.filled(each(0..6), List<Step>()) + [[Step.shift(1)]]
+  with Writer = SteadyWriter { turns } { run_beside_writer(rotated) }
+  expect alerts() == [`tls = "1.0" was rejected`, `mode = "debug" was rejected`]
+}
+
 // It replaces the log during this many of a run's tries to open its files.
 type RestlessWriter { tries: Size }
 
 RestlessWriter is Writer {
-  fn go_on(edit self, lookup: Lookup) {
-    if lookup != :open("log.1") or @tries == 0 { return }
+  fn go_on(edit self, about_to_open: Str) {
+    if about_to_open != "log.1" or @tries == 0 { return }
     @tries -= 1
     Step.shift(0).perform()
     Step.write("tls=1.0\n").perform()
@@ -119,14 +126,16 @@ test "a run gives up, with nothing printed or saved, only if the files move duri
 }
 
 // It takes any number of steps at any moment, and may stop partway through a rotation.
-type UnevenWriter { steps: List<Step> }
+type UnevenWriter { steps: List<Step>, are_files_open: Bool = true }
 
 UnevenWriter is Writer {
-  fn go_on(edit self, lookup: Lookup) {
+  fn go_on(edit self, about_to_open: Str) {
+    // A try goes through the names twice, and the second time only checks them.
+    if about_to_open == "log" { @are_files_open = not @are_files_open }
     if Sim.below(4) > 0 { return }
     for _ in 0..Sim.below(@steps.size + 1) {
       // README.md's limits leave out a copy that's made once the files are open.
-      if lookup is :stat and @steps[0] is :copy_and_truncate { return }
+      if @are_files_open and @steps[0] is :copy_and_truncate { return }
       @steps.remove(0).perform()
     }
   }
