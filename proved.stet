@@ -121,7 +121,6 @@ pub proof fn padding_changes_no_record(
   padded = lead + key + space
   stamp_lemmas.lead_is_plain(lead)
   prove (padded + ['='] + value).cut('=') == (padded, some(value))
-  prove (key + ['='] + value).cut('=') == (key, some(value))
   stamp_lemmas.padding_is_dropped(lead, key, space)
   prove name_in(padded, watched) == name_in(key, watched)
 }
@@ -175,7 +174,6 @@ pub proof fn stamp_changes_no_record(
   stamp_lemmas.lead_is_plain(lead)
   stamp_lemmas.stamp_is_plain(stamp)
   front = lead + stamp + gap
-  prove record.cut('=') == (key, some(value))
   prove (front + record).cut('=') == (front + key, some(value))
   stamp_lemmas.stamp_changes_no_name(lead, stamp, gap, key, watched)
 }
@@ -199,10 +197,6 @@ pub proof fn same_meanings_give_same_findings(
   if lines.size > 0 {
     last = lines.size - 1
     same_meanings_give_same_findings(start, lines[..last], others[..last], watched, accepts)
-    prove every key: Text, value: Text {
-      was_held(start, lines[..last], watched, key, value)
-        == was_held(start, others[..last], watched, key, value)
-    }
 
     prove due_for_line(start, lines[..last], lines[last], watched, accepts)
       == due_for_line(start, others[..last], others[last], watched, accepts)

@@ -73,7 +73,6 @@ pub proof fn padding_is_dropped(lead: [u8], key: [u8], space: [u8]) {
   require without_lead(lead).size == 0, is_watchable(key), every byte in space { byte.is_space() }
   claim without_padding(lead + key + space) == key
 
-  prove not (key + space).starts_with("\u{feff}")
   prove without_lead(lead + key + space) == key + space
 }
 
