@@ -88,11 +88,11 @@ A record may have a *stamp* in front of it. There's nothing to switch on, one lo
 Its limits:
 
 - **Compressed files** aren't unpacked. One would be read as a log of unreadable lines, and its records missed. Keep a file uncompressed until a scan has left it.
-- **A file that's left out of the list** is missed without a word, unless the checkpoint stopped in it. List enough files to cover the longest time between scans. A copy that's made after you've opened the files is left out too, so open them again for each scan.
+- **A file that's left out of the list** is missed without a word, unless the checkpoint stopped in it. List enough files to cover the longest time between scans, or between batches. A copy that's made after you've opened the files is left out too, so open them again for each scan.
 - **A quiet log that's rotated while empty** loses its place once the file with its last line drops off the list, however often it's scanned, since the place only moves to a newer file that has a complete line. The scan then fails with `PlaceLost`. To avoid that, don't rotate an empty log, which is logrotate's `notifempty`. Or write a line to each new file, such as `rotated=2027-01-07T10:00:00Z` with a key that you don't watch.
 - **Writes to a file that the scan has left** are never examined. So every writer has to finish with the old file before any of them completes a line in the new one.
 - **A wrong file that fits** is taken for the right one, such as a log that was emptied in place and has the same bytes again, or another with those bytes once the right one is gone. Records may then be missed or examined twice. A copy also passes for a file of its own until the log is emptied, so don't scan in the middle of a copy and truncate. If the original is removed or replaced instead, between two batches, both are examined.
-- **Files that keep moving** can't be put in order. `open_rotated` starts again if a name changed hands while it opened them, and fails with `FilesKeptMoving` after 100 tries. Nothing is scanned from those tries, so the next run goes on from your checkpoint.
+- **Files that keep moving** can't be put in order. `open_rotated` and `reopen_rotated` start again if a name changed hands while they opened the files, and fail with `FilesKeptMoving` after 100 tries. The demo then fails, with nothing printed or saved from those files, and its next run goes on from the last checkpoint.
 - **After a gap, files are examined again,** from the oldest that you give. Their rejections come again, and their values count as repeats. Leave out those that you know were finished.
 
 ## The demo
@@ -122,7 +122,7 @@ It scanned 50 million records (1.4 GB, one in a hundred watched) in 1.5 s and 35
 
 The proofs are for a registry that answers from the data that it has, without reading a file or the clock. The compiler checks that a registry changes nothing, though it may print or log.
 
-The claims are on `scan` and `Watchlist.new`, and in stamps.stet, rotation.stet, proved.stet and the demo. rules.stet and rotation_rules.stet have most of their terms.
+The claims are on `scan` and `Watchlist.new`, and in records.stet, stamps.stet, rotation.stet, opening.stet, proved.stet and the demo. rules.stet and rotation_rules.stet have most of their terms.
 
 ### Lines, watchlists and checkpoints
 
@@ -208,5 +208,5 @@ A scan across rotations does that in each file. It also notes up to 4 KB of the 
 - That a checkpoint remembers the right file, and that a file that's given twice counts once, in its first position.
 - That a run of resumed scans across rotations reports what one would, also while a writer appends or rotates. The proofs cover one such scan at a time, and not one that has two files of one name, as `reopen_rotated` can give.
 - In a scan across rotations, that it can't spin, how often the registry is asked, and forgetting the current values of keys that aren't watched.
-- That a log without stamps is scanned about as fast as before they were read, which was only timed by hand.
+- That a log without stamps is scanned about as fast as before they were read, which was only timed by hand. Watching a key that starts with a stamp and a space slows a stamped log by 10 to 15%.
 - The wording of findings, that they're safe to print, and the rest of the demo.

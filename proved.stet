@@ -11,7 +11,7 @@ import ./rotation_rules {
   is_scan_across, lines_before, lines_in, torn_notice,
 }
 import ./rules {
-  Event, complete_lines, current_after, due, due_for_line, is_rejected, is_scan, tail_of, was_held,
+  Event, complete_lines, current_after, due, due_for_line, is_rejected, is_scan, tail_of,
 }
 import ./stamp_lemmas { has_indented_mark, is_gap, is_stamped }
 import ./stamps { is_stamp }
