@@ -36,7 +36,7 @@ fn main() {
 - **CR alone ends no line.** A log with such line ends is one half-written record, and gives no finding.
 - **A torn record hides the next one, if that's joined straight to it.** `color=re` and then `tls=1.0` make `color=retls=1.0`, which is one record of `color`, and nothing is said about `tls`. So a writer has to end or take back a torn record before it goes on.
 - A finding is an `:alert(alert)` or an `:unreadable(line_number)`. An `Alert` has `line_number`, `key`, `value` and a `reason`, which is `:rejected` or `:repeated`.
-- Restating a key's current value isn't a repeat, though a rejected value alerts every time. The current value isn't known in a checkpoint that an earlier version saved, or once a scan has passed a line without watching the key. Until the key's next record, any value that it has held is then a repeat.
+- Restating a key's current value isn't a repeat, though a rejected value alerts every time. The current value isn't known in a checkpoint that an earlier version saved, or once a scan has passed any line without watching the key, even a blank or unreadable one. Until the key's next record, any value that it has held is then a repeat.
 - A line that's neither blank nor a record is unreadable. So is any line with a zero byte, and so are `1767780000 tls=1.0` and `export tls=1.0` where `tls` is watched. No rule can tell those from keys with spaces in them, so `max workers=3` is unreadable too where only `workers` is watched. Watch `max workers` as well, and it's a record of that key.
 - Only the part of a key after its last space or tab is tried in that way. So `[10:00]tls=1.0` and `at=10:00 tls=1.0` give no finding, and nor does `export max workers=3` where only `max workers` is watched.
 - A scan fails with `LogRewritten` if what it had examined was cut or replaced, before the scan or during it, with `io.Error` if it can't be read, or with your registry's own failure. Your checkpoint is then as it was.
@@ -57,7 +57,7 @@ A record may have a *stamp* in front of it. There's nothing to switch on, one lo
 | Either, in square brackets | `[10:01] tls=1.2`, `[2027-01-07 10:02:00.5] tls=1.2` |
 
 - A date and a time each start with a digit, and have only digits and the characters `-/:.,+TZ`. A time has at least one colon, and a date has none, so `2027-01-07T10:00:00Z` counts as a time. Nothing checks that they're real, or in order.
-- The stamp comes first on the line, after any byte-order mark and space, and is followed by at least one space or tab. The rest is read as a whole line would be, but can't have a second stamp. A stamp with nothing after it is unreadable.
+- The stamp comes first on the line, after any byte-order mark and space, and is followed by at least one space or tab. The rest is read as a whole line would be, except that a second stamp counts as part of the key. A stamp with nothing after it is unreadable.
 - The stamp is no part of the key or the value, and findings don't show it.
 - A key may look like a stamp, or start with one. If all that a line has before its `=`, without its padding, is a watched key, no stamp is dropped. So `02:00 backup=on` is a record of `02:00 backup` where that's watched, even if `backup` is too, and so is `03:00 02:00 backup=on`.
 - A stamp with nothing but space between it and the `=` is the key, watched or not, as in `10.0.0.1:80 = up`.
@@ -77,8 +77,8 @@ A record may have a *stamp* in front of it. There's nothing to switch on, one lo
 
 - `open_rotated` opens the files that had those names at one moment, and skips the names that had none. If you open them one by one yourself, a rotation meanwhile can put them out of order.
 - Each finding is a `FileFinding`, which has the `finding` and the name of its `file` as you opened it. It's shown as `log.1 line 3: tls = "1.0" was rejected`. Lines are numbered from 1 in each file, and a checkpoint's offset and line count are those of its own file.
-- A file that's given twice, under any names, counts once, in its first position. An empty list fails with `NoFiles`.
-- A checkpoint that has passed no line starts at the oldest file. Any other resumes in the file that it stopped in, under any name, if that still *fits*, which means that it has the same last 4 KB before the offset. Failing that, as after a copy and truncate, it resumes in the only file that fits.
+- A file that's given twice, under any names, counts once, with its first position and name. An empty list fails with `NoFiles`.
+- A checkpoint that has passed no line starts at the oldest file. Any other resumes in the file that it stopped in, under any name, if that still *fits*, which means that it has the same last 4 KB before the offset. Failing that, as after a copy and truncate, it resumes in the only file that fits. The files before that place aren't examined.
 - If several fit, the scan fails with `PlaceAmbiguous`, which has their `names`. Leave out the wrong ones.
 - If none fits, it fails with `PlaceLost`. To go on, though records may have been missed, scan from `checkpoint.accept_gap()`. That has passed no line, keeps all the history, and knows no current value.
 - A file is left only once a newer one has a complete line. Any bytes after its last line feed are then reported once, as an unreadable line, and are never joined to the next file.
@@ -88,7 +88,9 @@ A record may have a *stamp* in front of it. There's nothing to switch on, one lo
 Its limits:
 
 - **Compressed files** aren't unpacked. One would be read as a log of unreadable lines, and its records missed. Keep a file uncompressed until a scan has left it.
-- **A file that's left out of the list** is missed without a word, unless the checkpoint stopped in it. List enough files to cover the longest time between scans, or between batches. A copy that's made after you've opened the files is left out too, so open them again for each scan.
+- **A file that's left out of the list** is missed without a word, unless the checkpoint stopped in it. List enough files to cover the longest time between scans. A copy that's made after you've opened the files is left out too, so open them again for each scan.
+- **A file that comes and goes unseen between two batches is missed,** without a word. That happens if the log is rotated so often during one wait that a new file has already left the list. The run finishes the files that it has open, and goes on to the newer ones.
+- **A log that's replaced by a longer copy of itself between two batches is examined twice,** which also gives false repeats. rsync replaces a file in that way, and the copy can't be told from a new file that starts with the same lines.
 - **A quiet log that's rotated while empty** loses its place once the file with its last line drops off the list, however often it's scanned, since the place only moves to a newer file that has a complete line. The scan then fails with `PlaceLost`. To avoid that, don't rotate an empty log, which is logrotate's `notifempty`. Or write a line to each new file, such as `rotated=2027-01-07T10:00:00Z` with a key that you don't watch.
 - **Writes to a file that the scan has left** are never examined. So every writer has to finish with the old file before any of them completes a line in the new one.
 - **A wrong file that fits** is taken for the right one, such as a log that was emptied in place and has the same bytes again, or another with those bytes once the right one is gone. Records may then be missed or examined twice. A copy also passes for a file of its own until the log is emptied, so don't scan in the middle of a copy and truncate. If the original is removed or replaced instead, between two batches, both are examined.
