@@ -1,25 +1,17 @@
 import system { FakeDisk }
+import ./tests/helpers { FakeRegistry, Registry, scan_log, scan_of, shown, usual_keys }
 
-with Fs, Disk, FileInfo, FileControl = FakeDisk.new()
+with Fs, Disk, FileInfo, FileControl = FakeDisk.new(), Registry = FakeRegistry.rejecting_bad
 
-const watched = Watchlist(["a", "b"]) catch _ { panic("these are valid keys") }
-
-fn accepts(_key: Str, value: Str) -> Bool { value != "bad" }
-
-fn scan_of(contents: [u8], from: Checkpoint = Checkpoint()) -> Report {
-  Fs.write_file("log", contents)
-  scan(io.open("log"), from, watched, accepts)
-}
-
-fn Report.shown(self) -> List<Text> { @findings.map(finding => "{finding}") }
+const watched = Watchlist(usual_keys) catch _ { panic("these are valid keys") }
 
 test "a scan resumes where the last one stopped" {
   first = scan_of("a=1\nb=bad\na=")
-  expect first.shown() == [`line 2: b = "bad" was rejected`]
+  expect shown(first.findings) == [`line 2: b = "bad" was rejected`]
   expect first.checkpoint.offset() == 10 and first.checkpoint.line_count() == 2
 
   second = scan_of("a=1\nb=bad\na=2\na=1\n", first.checkpoint)
-  expect second.shown() == [`line 4: a = "1" was repeated`]
+  expect shown(second.findings) == [`line 4: a = "1" was repeated`]
 
   third = scan_of("a=1\nb=bad\na=2\na=1\n", second.checkpoint)
   expect third.findings.is_empty() and third.checkpoint == second.checkpoint
@@ -42,7 +34,7 @@ test "a record is read whole wherever a chunk ends, and however long it is" {
 test "a record that follows zero bytes isn't passed over in silence" {
   crashed = "a=1\n" + "\u{0}".repeat(each(1, 4096, 2 * chunk_size))
   checkpoint = scan_of(crashed).checkpoint
-  expect scan_of(crashed + "a=bad\nb=bad\n", checkpoint).shown()
+  expect shown(scan_of(crashed + "a=bad\nb=bad\n", checkpoint).findings)
     == ["line 2: not a readable key=value record", `line 3: b = "bad" was rejected`]
 }
 
@@ -94,7 +86,7 @@ test "a checkpoint that an earlier version saved still fits its log" {
   stat = io.open("log").stat()
   file = `,"file":{"device":` + "{stat.device}" + `,"inode":` + "{stat.inode}}"
   expect encoded == saved.replace(`]}`, `]},"current":{"a":"1"}`).replace("737}", "737{file}}")
-  expect scan_of(log + "a=1\n", json.decode_saved<Checkpoint>(saved)).shown()
+  expect shown(scan_of(log + "a=1\n", json.decode_saved<Checkpoint>(saved)).findings)
     == [`line 1002: a = "1" was repeated`]
 }
 
@@ -102,7 +94,7 @@ test "a checkpoint remembers the file that it stopped in, whatever that's called
   first = scan_of("a=1\n").checkpoint
   io.rename("log", "log.1")
   expect first.file == identify(io.open("log.1"))
-  expect scan(io.open("log.1"), first, watched, accepts).checkpoint == first
+  expect scan(io.open("log.1"), first, watched, Registry.accepts).checkpoint == first
 
   // A copy fits too, and is then the file that's remembered, even with nothing new in it.
   second = scan_of("a=1\n", first).checkpoint
@@ -111,7 +103,7 @@ test "a checkpoint remembers the file that it stopped in, whatever that's called
 
 test "only a regular file can be scanned" {
   path: Path = each("/dev/null", ".")
-  expect scan(io.open(path), Checkpoint(), watched, accepts) fails io.Error {
+  expect scan(io.open(path), Checkpoint(), watched, Registry.accepts) fails io.Error {
     reason: :not_file,
     ..,
   }
@@ -127,15 +119,14 @@ test "a scan whose registry fails can be tried again" {
     true
   }) fails RegistryDown {}
 
-  expect scan(io.open("log"), checkpoint, watched, accepts).shown()
-    == [`line 3: b = "bad" was rejected`]
+  expect shown(scan_log(checkpoint).findings) == [`line 3: b = "bad" was rejected`]
 }
 
 test "a half-written record may be taken back during a scan" {
   Fs.write_file("log", "a=bad\n")
   log = io.open("log")
   Disk.size.answer_next(:ok(9))
-  expect scan(log, Checkpoint(), watched, accepts).checkpoint.offset() == 6
+  expect scan(log, Checkpoint(), watched, Registry.accepts).checkpoint.offset() == 6
 }
 
 test "a saved checkpoint has the offset and the watched keys' values, and nothing of other keys" {
@@ -144,8 +135,9 @@ test "a saved checkpoint has the offset and the watched keys' values, and nothin
     `{"progress":{"offset":25,"line_count":3,"history":{"a":["1","2"]},"current":{"a":"2"}},`
   )
 
-  expect scan_of("a=1\npassword=hunter2\na=2\na=1\n", json.decode_saved<Checkpoint>(saved)).shown()
-    == [`line 4: a = "1" was repeated`]
+  expect shown(
+    scan_of("a=1\npassword=hunter2\na=2\na=1\n", json.decode_saved<Checkpoint>(saved)).findings
+  ) == [`line 4: a = "1" was repeated`]
 }
 
 test "a damaged checkpoint isn't taken for a new one" {
@@ -169,7 +161,7 @@ test "batches add up to what one scan finds" {
   batch_size: BatchSize = each(1, 5000)
   var from = Checkpoint(), found = List<Finding>()
   loop {
-    report = scan(io.open("log"), from, watched, accepts, batch_size)
+    report = scan(io.open("log"), from, watched, Registry.accepts, batch_size)
     expect report.findings.size < batch_size + chunk_size / 18 + 1
     found.extend(report.findings)
     from = report.checkpoint
@@ -182,7 +174,7 @@ test "batches add up to what one scan finds" {
 
 test "a long line doesn't swell the batch that it's in" {
   Fs.write_file("log", "other={"x".repeat(4 * chunk_size)}\n" + "oops\n".repeat(chunk_size))
-  report = scan(io.open("log"), Checkpoint(), watched, accepts, batch_size: 1)
+  report = scan(io.open("log"), Checkpoint(), watched, Registry.accepts, batch_size: 1)
   expect report.stopped_early and 1 <= report.findings.size <= chunk_size / 5
 }
 
@@ -193,5 +185,5 @@ test "a registry may read a file of its own" {
     io.read_text("allowed").lines().has(value)
   })
 
-  expect report.shown() == [`line 2: a = "3" was rejected`]
+  expect shown(report.findings) == [`line 2: a = "3" was rejected`]
 }

@@ -23,7 +23,7 @@ const watched = Watchlist(["tls", "mode", "workers"]) catch _ { panic("these are
 const usual_batch_size = 100_000
 
 // The registry.
-fn is_expected(key: Str, value: Str) -> Bool {
+pub fn is_expected(key: Str, value: Str) -> Bool {
   match key {
     "tls" => value is "1.2" | "1.3"
     "mode" => value != "debug"

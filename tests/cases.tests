@@ -1,39 +1,13 @@
 // Worked examples, with the demo's watchlist and registry.
 
-import io
 import json
-import keywatch { Alert, Checkpoint, Finding, InvalidKey, Report, Watchlist }
+import keywatch { Checkpoint, Finding, InvalidKey, Watchlist }
 import system { FakeDisk }
-
-with Fs, Disk, FileInfo, FileControl = FakeDisk.new(), Registry = DemoRegistry {}
-
-const demo_keys: List<Text> = ["tls", "mode", "workers"]
-
-port Registry {
-  accepts(key: Str, value: Str) readonly -> Bool
+import ./helpers {
+  FakeRegistry, Registry, rejected, reloaded, repeated, scan_of, shown, usual_keys,
 }
 
-type DemoRegistry {}
-
-DemoRegistry is Registry {
-  fn accepts(self, key: Str, value: Str) -> Bool {
-    match key {
-      "tls" => value is "1.2" | "1.3"
-      "mode" => value != "debug"
-      "workers" => value.to_int() is some(count) and 1 <= count <= 64
-      else => false
-    }
-  }
-}
-
-fn scan_of(contents: Str, from: Checkpoint = Checkpoint(), keys: [Text] = demo_keys) -> Report {
-  Fs.write_file("log", contents)
-  keywatch.scan(io.open("log"), from, Watchlist(keys), Registry.accepts)
-}
-
-fn rejected(line_number: Size, key: Text, value: Text) -> Finding {
-  :alert(Alert { line_number, key, value, reason: :rejected })
-}
+with Fs, Disk, FileInfo, FileControl = FakeDisk.new(), Registry = FakeRegistry.like_the_demo
 
 test "a crash partway through a record doesn't hide the next one" {
   crashed = "color=re\u{0}\u{0}\u{0}\u{0}"
@@ -63,15 +37,9 @@ test "a log with something before its keys doesn't pass as clean" {
   expect Registry.accepts never called
   expect json.encode(report.checkpoint).contains(`"history":{}`)
 
-  expect scan_of(log, keys: demo_keys + ["max workers"]).findings
+  expect scan_of(log, keys: usual_keys + ["max workers"]).findings
     == [:unreadable(1), :unreadable(2), rejected(6, "max workers", "99")]
 }
-
-fn repeated(line_number: Size, key: Text, value: Text) -> Finding {
-  :alert(Alert { line_number, key, value, reason: :repeated })
-}
-
-fn Report.reloaded(self) -> Checkpoint { json.decode_saved<Checkpoint>(json.encode(@checkpoint)) }
 
 test "restating a value isn't a repeat, but going back to one is" {
   lines = ["tls=1.3", "tls=1.3", "mode=live", "tls=1.2", "tls=1.3", "oops", "tls = 1.3"]
@@ -80,7 +48,7 @@ test "restating a value isn't a repeat, but going back to one is" {
     log += "{line}\n"
     report = scan_of(log, from)
     found.extend(report.findings)
-    from = report.reloaded()
+    from = reloaded(report.checkpoint)
   }
 
   expect found == [repeated(5, "tls", "1.3"), :unreadable(6)]
@@ -101,8 +69,8 @@ test "a rejected value alerts each time that it's restated" {
 test "a key's current value isn't known once a scan has passed any line without watching it" {
   first = scan_of("tls=1.3\n")
   log = "tls=1.3\n" + each("tls=1.2\n", "mode=live\n", "oops\n", "\n")
-  second = scan_of(log, first.reloaded(), keys: ["mode"])
-  expect scan_of(log + "tls=1.3\ntls=1.3\n", second.reloaded()).findings
+  second = scan_of(log, reloaded(first.checkpoint), keys: ["mode"])
+  expect scan_of(log + "tls=1.3\ntls=1.3\n", reloaded(second.checkpoint)).findings
     == [repeated(3, "tls", "1.3")]
 }
 
@@ -121,7 +89,7 @@ test "no current value is known in a checkpoint that an earlier version saved" {
 
 test "a caller that watches a key with a space is asked about it without the stamp" {
   report = scan_of("10:00 max workers=3\n10:01 workers=3\n", keys: ["max workers"])
-  expect report.findings.map(finding => "{finding}") == [`line 1: max workers = "3" was rejected`]
+  expect shown(report.findings) == [`line 1: max workers = "3" was rejected`]
   expect Registry.accepts.calls.size == 1
   expect Registry.accepts(key: "max workers", value: "3") called
 }

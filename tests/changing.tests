@@ -2,8 +2,9 @@
 
 import io
 import keywatch { Checkpoint, LogRewritten, Report, Watchlist }
-import system { FakeDisk, OpenFile }
+import system { FakeDisk }
 import tasks
+import ./helpers { SharedDisk, Write, shown }
 
 with Fs, Disk, FileInfo, FileControl = FakeDisk.new()
 
@@ -28,12 +29,10 @@ fn scan_while_it_becomes(contents: [u8], from: Checkpoint = Checkpoint()) -> Rep
   ).0
 }
 
-fn Report.shown(self) -> List<Text> { @findings.map(finding => "{finding}") }
-
 test "a log that's replaced during a scan is refused, and can be scanned from its start" {
   Fs.write_file("log", "a=1\na=WAIT\n")
   expect scan_while_it_becomes("a=bad\na=22\na=3\n") fails LogRewritten { name: "log" }
-  expect scan(Checkpoint()).shown() == [`line 1: a = "bad" was rejected`]
+  expect shown(scan(Checkpoint()).findings) == [`line 1: a = "bad" was rejected`]
 }
 
 test "a log that's cut during a scan is refused" {
@@ -59,7 +58,7 @@ test "a log that was rotated by renaming can be finished under its new name" {
   Fs.write_file("log", "a=2\na=1\n")
 
   expect scan(from) fails LogRewritten { name: "log" }
-  expect keywatch.scan(io.open("log.1"), from, watched, accepts).shown()
+  expect shown(keywatch.scan(io.open("log.1"), from, watched, accepts).findings)
     == [`line 2: a = "bad" was rejected`]
 
   // The new checkpoint has no history, so going back to 1 isn't a repeat.
@@ -81,7 +80,7 @@ test "a log that's renamed away during a scan is finished, and the next scan ref
     },
   ).0
 
-  expect report.shown() == [`line 40002: a = "bad" was rejected`]
+  expect shown(report.findings) == [`line 40002: a = "bad" was rejected`]
   expect scan(report.checkpoint) fails LogRewritten { name: "log" }
 }
 
@@ -93,48 +92,24 @@ test "what's added during a scan is left for the next one" {
   expect first.findings.is_empty() and not first.stopped_early
   expect first.checkpoint.offset() == start.size
 
-  expect scan(first.checkpoint).shown()
+  expect shown(scan(first.checkpoint).findings)
     == ["line {start.count("\n") + 1}: a = \"bad\" was rejected"]
 }
 
-// A disk on which the log is overwritten just before one of its reads, counting from 1.
-type Overwriter { before_read: Int, contents: Text, reads: Int = 0 }
-
-fn Overwriter.read(edit self, f: OpenFile, at: Int, edit into: [u8]) -> Int {
-  @reads += 1
-  if @reads == @before_read { Fs.write_file("log", @contents) }
-  :ok(count) = Disk.read_at(f, at, edit into) else panic("the fake disk has no faults here")
-  count
-}
-
-Overwriter is Disk {
-  fn read_at(edit self, f: OpenFile, at: Int, edit into: [u8]) -> Disk.read_at {
-    :ok(@read(f, at, edit into))
-  }
-
-  fn read_at_yielding(edit self, f: OpenFile, at: Int, edit into: [u8]) -> Disk.read_at_yielding {
-    :ok(@read(f, at, edit into))
-  }
-
-  forward open, open_like, open_to_change, open_above, save_target, draft, draft_in_turn
-  forward draft_like, create_to_replace, publish, copy_range, write_at, sync, sync_yielding, resize
-  forward reserve, truncate_and_reopen, size, stat_file, lock, is_locked, sync_parent, unlink
-  forward keep_open, free_space, close, real_path
-}
-
-test "a log that's replaced just before any one of a scan's reads is refused" {
+test "a log that's replaced just before any one of a scan's calls on it is refused" {
   Fs.write_file("log", "a=WAIT\nb=1\n")
   from = scan(Checkpoint()).checkpoint
   Fs.write_file("log", long_log("1"))
 
-  // This counts the reads of a scan that's left alone.
-  reads = with Disk = Overwriter { before_read: 0, contents: "" } {
+  // This counts the calls of a scan that's left alone: five reads or more, and one for the size.
+  calls = with Disk = SharedDisk {} {
     _ = scan(from)
-    Disk.reads
+    Disk.calls
   }
 
-  expect reads >= 5
-  with Disk = Overwriter { before_read: each(1..=reads), contents: long_log("2") } {
+  expect calls >= 6
+  writes: List<Write> = [:overwrite("log", long_log("2"))]
+  with Disk = SharedDisk { before_call: each(1..=calls), writes } {
     expect scan(from) fails LogRewritten { name: "log" }
   }
 }

@@ -1,25 +1,12 @@
 // Worked examples of keys that look like a stamp, or start with one.
 
-import io
-import keywatch { Checkpoint, Watchlist }
 import system { FakeDisk }
+import ./helpers { FakeRegistry, Registry, scan_of, shown }
 
-with Fs, Disk, FileInfo, FileControl = FakeDisk.new(), Registry = FakeRegistry {}
-
-port Registry {
-  accepts(key: Str, value: Str) readonly -> Bool
-}
-
-type FakeRegistry {}
-
-FakeRegistry is Registry {
-  fn accepts(self, _key: Str, value: Str) -> Bool { not value.starts_with("bad") }
-}
+with Fs, Disk, FileInfo, FileControl = FakeDisk.new(), Registry = FakeRegistry.rejecting_bad
 
 fn findings_in(lines: [Text], keys: [Text]) -> List<Text> {
-  Fs.write_file("log", lines.join("\n") + "\n")
-  report = keywatch.scan(io.open("log"), Checkpoint(), Watchlist(keys), Registry.accepts)
-  report.findings.map(finding => "{finding}")
+  shown(scan_of(lines.join("\n") + "\n", keys: keys).findings)
 }
 
 test "a watched key alerts, though it looks like a stamp or starts with one" {

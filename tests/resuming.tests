@@ -5,8 +5,9 @@ import io
 import json
 import keywatch { Alert, BatchSize, Checkpoint, Finding, Watchlist }
 import system { FakeDisk }
+import ./helpers { Registry }
 
-with Fs, Disk, FileInfo, FileControl = FakeDisk.new(), Registry = FakeRegistry {}
+with Fs, Disk, FileInfo, FileControl = FakeDisk.new(), Registry = ModelRegistry {}
 
 table Key       | text: Str      | is_watched: Bool {
   mode          | "mode"         | true
@@ -101,13 +102,9 @@ fn expected_questions(entries: [Entry]) -> List<Text> {
     .map(((key, value)) => "{key.text}={value.name}")
 }
 
-port Registry {
-  accepts(key: Str, value: Str) readonly -> Bool
-}
+shared type ModelRegistry { questions: List<Text> = [] }
 
-shared type FakeRegistry { questions: List<Text> = [] }
-
-FakeRegistry is Registry {
+ModelRegistry is Registry {
   fn accepts(edit self, key: Str, value: Str) -> Bool {
     @questions.push("{key}={value}")
     value != "bad" and (key != "level" or value != "off")

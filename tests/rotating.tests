@@ -7,20 +7,11 @@ import keywatch {
   BatchSize, Checkpoint, NoFiles, PlaceAmbiguous, PlaceLost, RotatedReport, Watchlist,
 }
 import system { FakeDisk }
+import ./helpers { FakeRegistry, Registry, add, reloaded, scan_log, shown, usual_keys }
 
-with Fs, Disk, FileInfo, FileControl = FakeDisk.new()
+with Fs, Disk, FileInfo, FileControl = FakeDisk.new(), Registry = FakeRegistry.like_the_demo
 
-const watched = Watchlist(["tls", "mode", "workers"]) catch _ { panic("these are valid keys") }
-
-fn accepts(key: Str, value: Str) -> Bool {
-  match key {
-    "tls" => value is "1.2" | "1.3"
-    "mode" => value != "debug"
-    else => value.to_int() is some(count) and 1 <= count <= 64
-  }
-}
-
-fn add(text: Str, path: Path = "log") { io.open_to_write(path).add(text) }
+const watched = Watchlist(usual_keys) catch _ { panic("these are valid keys") }
 
 fn rotate() {
   if io.exists("log.2") { io.rename("log.2", "log.3") }
@@ -34,13 +25,7 @@ fn open_files(paths: [Path] = ["log.3", "log.2", "log.1", "log"]) -> List<io.Fil
 }
 
 fn scan(from: Checkpoint = Checkpoint(), batch_size: BatchSize? = none) -> RotatedReport {
-  keywatch.scan_rotated(open_files(), from, watched, accepts, batch_size)
-}
-
-fn RotatedReport.shown(self) -> List<Text> { @findings.map(finding => "{finding}") }
-
-fn RotatedReport.reloaded(self) -> Checkpoint {
-  json.decode_saved<Checkpoint>(json.encode(@checkpoint))
+  keywatch.scan_rotated(open_files(), from, watched, Registry.accepts, batch_size)
 }
 
 // The version before rotations saved this, after `tls=1.2` and `tls=1.3`.
@@ -59,7 +44,7 @@ test "only regular files can be scanned" {
   add("tls=1.2\n")
   path: Path = each("/dev/null", ".")
   files = open_files(if each(true, false) { [path, "log"] } else { ["log", path] })
-  expect keywatch.scan_rotated(files, Checkpoint(), watched, accepts) fails io.Error {
+  expect keywatch.scan_rotated(files, Checkpoint(), watched, Registry.accepts) fails io.Error {
     reason: :not_file,
     ..,
   }
@@ -68,28 +53,28 @@ test "only regular files can be scanned" {
 test "a new checkpoint starts at the oldest file" {
   add("tls=1.0\n")
   rotate()
-  expect scan().shown() == [`log.1 line 1: tls = "1.0" was rejected`]
+  expect shown(scan().findings) == [`log.1 line 1: tls = "1.0" was rejected`]
 }
 
 test "a scan resumes in the remembered file, though an older one fits too" {
-  add("tls=1.2\nmode=debug\n", "log.1")
+  add("tls=1.2\nmode=debug\n", to: "log.1")
   add("tls=1.2\n")
-  from = keywatch.scan(io.open("log"), Checkpoint(), watched, accepts).checkpoint
+  from = scan_log().checkpoint
   add("workers=0\n")
-  expect scan(from).shown() == [`log line 2: workers = "0" was rejected`]
+  expect shown(scan(from).findings) == [`log line 2: workers = "0" was rejected`]
 }
 
 test "a file that's given twice counts once, with its first name" {
   add("tls=1.2\ntls=1.3\nworkers=0\n")
   file_details.make_hard_link("log", "log.1")
-  expect scan(each(Checkpoint(), earlier_checkpoint())).shown()
+  expect shown(scan(each(Checkpoint(), earlier_checkpoint())).findings)
     == [`log.1 line 3: workers = "0" was rejected`]
 }
 
 test "several files that fit are named, if none is the remembered one" {
-  add("mode=a\n", "log.3")
-  add("tls=1.2\ntls=1.3\n", "log.2")
-  add("tls=1.2\ntls=1.3\nworkers=0\n", "log.1")
+  add("mode=a\n", to: "log.3")
+  add("tls=1.2\ntls=1.3\n", to: "log.2")
+  add("tls=1.2\ntls=1.3\nworkers=0\n", to: "log.1")
   add("tls=1.2\n")
   expect scan(earlier_checkpoint()) fails PlaceAmbiguous { names: ["log.2", "log.1"] }
   expect "{PlaceAmbiguous { names: ["log.2", "a\nb"] }}"
@@ -105,10 +90,10 @@ test "the place is lost if no file fits, even the remembered one" {
 
 test "a quiet log that's rotated while empty loses its place, however often it's scanned" {
   add("tls=1.2\n")
-  var from = scan().reloaded()
+  var from = reloaded(scan().checkpoint)
   for _ in 0..3 {
     rotate()
-    from = scan(from).reloaded()
+    from = reloaded(scan(from).checkpoint)
   }
 
   rotate()
@@ -117,13 +102,13 @@ test "a quiet log that's rotated while empty loses its place, however often it's
 
 test "a quiet log keeps its place if each new file is given a line" {
   add("tls=1.2\n")
-  var from = scan().reloaded()
+  var from = reloaded(scan().checkpoint)
   for day in 1..=9 {
     rotate()
     add("rotated=2027-01-0{day}\n")
     report = scan(from)
     expect report.findings.is_empty()
-    from = report.reloaded()
+    from = reloaded(report.checkpoint)
   }
 }
 
@@ -140,16 +125,16 @@ test "history and current values carry over a rotation" {
   add("workers=0\n")
   rotate()
   add("tls=1.3\ntls=1.2\n")
-  second = scan(first.reloaded())
-  expect second.shown()
+  second = scan(reloaded(first.checkpoint))
+  expect shown(second.findings)
     == [`log.1 line 3: workers = "0" was rejected`, `log line 2: tls = "1.2" was repeated`]
   expect second.checkpoint.offset() == 16 and second.checkpoint.line_count() == 2
-  expect scan(second.reloaded()).findings.is_empty()
+  expect scan(reloaded(second.checkpoint)).findings.is_empty()
 }
 
 test "a scan follows several rotations, from any checkpoint and in any batches" {
   add("mode=a\n")
-  var from = each(scan().reloaded(), Checkpoint()), shown = List<Text>()
+  var from = each(reloaded(scan().checkpoint), Checkpoint()), found = List<Text>()
   add("mode=b\n")
   rotate()
   add("mode=debug\n")
@@ -161,12 +146,12 @@ test "a scan follows several rotations, from any checkpoint and in any batches" 
   loop {
     report = scan(from, batch_size)
     expect report.findings.size == if batch_size is none { 2 } else { 1 }
-    shown.append(report.shown())
-    from = report.reloaded()
+    found.append(shown(report.findings))
+    from = reloaded(report.checkpoint)
     if not report.stopped_early { break }
   }
 
-  expect shown
+  expect found
     == [`log.2 line 1: mode = "debug" was rejected`, `log line 1: mode = "a" was repeated`]
 }
 
@@ -176,54 +161,54 @@ test "a file is left only once a newer one has a complete line, and is never joi
   first = scan()
   expect first.findings.is_empty()
 
-  add("0\nmode=de", "log.1")
-  second = scan(first.reloaded())
-  expect second.shown() == [`log.1 line 2: tls = "1.0" was rejected`]
+  add("0\nmode=de", to: "log.1")
+  second = scan(reloaded(first.checkpoint))
+  expect shown(second.findings) == [`log.1 line 2: tls = "1.0" was rejected`]
 
   add("bug")
-  third = scan(second.reloaded())
+  third = scan(reloaded(second.checkpoint))
   expect third.findings.is_empty()
 
   add("\n")
-  fourth = scan(third.reloaded())
-  expect fourth.shown() == [
+  fourth = scan(reloaded(third.checkpoint))
+  expect shown(fourth.findings) == [
     "log.1 line 3: not a readable key=value record",
     "log line 1: not a readable key=value record",
   ]
 
-  expect scan(fourth.reloaded()).findings.is_empty()
+  expect scan(reloaded(fourth.checkpoint)).findings.is_empty()
 }
 
 test "either kind of scan resumes from the other's checkpoint" {
   add("tls=1.0\n")
-  first = keywatch.scan(io.open("log"), Checkpoint(), watched, accepts)
+  first = scan_log()
   rotate()
   add("tls=1.0\n")
   if each(true, false) { file_details.make_hard_link("log.1", "log.2") }
   second = scan(first.checkpoint)
-  expect second.shown() == [`log line 1: tls = "1.0" was rejected`]
-  expect scan(second.reloaded()).findings.is_empty()
+  expect shown(second.findings) == [`log line 1: tls = "1.0" was rejected`]
+  expect scan(reloaded(second.checkpoint)).findings.is_empty()
 
   add("tls=1.2\ntls=1.3\ntls=1.2\n")
-  third = keywatch.scan(io.open("log"), second.reloaded(), watched, accepts)
-  expect third.findings.map(finding => "{finding}") == [`line 4: tls = "1.2" was repeated`]
+  third = scan_log(reloaded(second.checkpoint))
+  expect shown(third.findings) == [`line 4: tls = "1.2" was repeated`]
 }
 
 test "after a copy and truncate, a scan resumes in the copy" {
   add("tls=1.2\ntls=1.3\n")
-  from = scan().reloaded()
+  from = reloaded(scan().checkpoint)
   add("mode=debug\n")
-  add(io.read_text("log"), "log.1")
+  add(io.read_text("log"), to: "log.1")
   Fs.write_file("log", "tls=1.2\n")
-  expect scan(from).shown()
+  expect shown(scan(from).findings)
     == [`log.1 line 3: mode = "debug" was rejected`, `log line 1: tls = "1.2" was repeated`]
 }
 
 test "an earlier version's checkpoint resumes in the only file that fits" {
-  add("mode=debug\n", "log.2")
-  add("tls=1.2\ntls=1.3\nworkers=0\n", "log.1")
+  add("mode=debug\n", to: "log.2")
+  add("tls=1.2\ntls=1.3\nworkers=0\n", to: "log.1")
   add("tls=1.2\n")
-  expect scan(earlier_checkpoint()).shown()
+  expect shown(scan(earlier_checkpoint()).findings)
     == [`log.1 line 3: workers = "0" was rejected`, `log line 1: tls = "1.2" was repeated`]
 }
 
@@ -239,21 +224,22 @@ test "a batch counts findings across files" {
 }
 
 test "a batch that's filled by a torn line goes on to a newer file's first line" {
-  add("tls=1.2\ntls=", "log.2")
-  add("x".repeat(each(1, 200_000)), "log.1")
+  add("tls=1.2\ntls=", to: "log.2")
+  add("x".repeat(each(1, 200_000)), to: "log.1")
   add("other={"x".repeat(each(1, 200_000))}\n")
   report = scan(batch_size: 1)
-  expect report.shown() == [
+  expect shown(report.findings) == [
     "log.2 line 2: not a readable key=value record",
     "log.1 line 1: not a readable key=value record",
   ]
 
-  expect report.checkpoint.line_count() == 1 and scan(report.reloaded()).findings.is_empty()
+  expect report.checkpoint.line_count() == 1
+    and scan(reloaded(report.checkpoint)).findings.is_empty()
 }
 
 test "accepting a gap keeps the history, and forgets the current values" {
   add("tls=1.2\ntls=1.3\n")
-  from = scan().reloaded()
+  from = reloaded(scan().checkpoint)
   rotate()
   io.remove("log.1")
   add("tls=1.3\n")
@@ -261,29 +247,29 @@ test "accepting a gap keeps the history, and forgets the current values" {
 
   accepted = from.accept_gap()
   expect accepted.offset() == 0 and accepted.line_count() == 0
-  report = scan(json.decode_saved<Checkpoint>(json.encode(accepted)))
-  expect report.shown() == [`log line 1: tls = "1.3" was repeated`]
-  expect scan(report.reloaded()).findings.is_empty()
+  report = scan(reloaded(accepted))
+  expect shown(report.findings) == [`log line 1: tls = "1.3" was repeated`]
+  expect scan(reloaded(report.checkpoint)).findings.is_empty()
 }
 
 test "after a gap, the older files are examined again" {
   add("tls=1.2\n")
   rotate()
   add("tls=1.3\n")
-  from = scan().reloaded()
+  from = reloaded(scan().checkpoint)
   Fs.write_file("log", "")
   expect scan(from) fails PlaceLost {}
-  expect scan(from.accept_gap()).shown() == [`log.1 line 1: tls = "1.2" was repeated`]
+  expect shown(scan(from.accept_gap()).findings) == [`log.1 line 1: tls = "1.2" was repeated`]
 }
 
 test "a key's current value is forgotten only if a newer file's line is passed without watching it" {
   add("tls=1.3\n")
-  from = scan().reloaded()
+  from = reloaded(scan().checkpoint)
   rotate()
   has_line = each(true, false)
   if has_line { add("\n") }
-  unwatching = keywatch.scan_rotated(open_files(), from, Watchlist(["mode"]), accepts)
+  unwatching = keywatch.scan_rotated(open_files(), from, Watchlist(["mode"]), Registry.accepts)
   add("tls=1.3\n")
-  expect scan(unwatching.reloaded()).shown()
+  expect shown(scan(reloaded(unwatching.checkpoint)).findings)
     == if has_line { [`log line 2: tls = "1.3" was repeated`] } else { [] }
 }

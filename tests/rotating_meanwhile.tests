@@ -2,8 +2,9 @@
 
 import io
 import keywatch { Checkpoint, LogRewritten, RotatedReport, Watchlist }
-import system { FakeDisk, OpenFile }
+import system { FakeDisk }
 import tasks
+import ./helpers { SharedDisk, Write, add }
 
 with Fs, Disk, FileInfo, FileControl = FakeDisk.new()
 
@@ -17,8 +18,6 @@ fn accepts(_key: Str, value: Str) -> Bool {
   if value == "FAIL" { fail RegistryDown {} }
   false
 }
-
-fn add(path: Path, text: Str) { io.open_to_write(path).add(text) }
 
 fn scan(from: Checkpoint = Checkpoint(), paths: [Path] = ["log.1", "log"]) -> RotatedReport {
   keywatch.scan_rotated(paths.map(path => io.open(path)), from, watched, accepts)
@@ -41,13 +40,13 @@ fn RotatedReport.values(self) -> List<Text> {
 }
 
 test "a rotation during a scan loses nothing" {
-  add("log.1", "a=WAIT\n")
-  add("log", "a=1\n")
+  add("a=WAIT\n", to: "log.1")
+  add("a=1\n")
   first = scan_during(() => {
-    add("log", "a=2\n")
+    add("a=2\n")
     io.rename("log.1", "log.2")
     io.rename("log", "log.1")
-    add("log", "a=3\n")
+    add("a=3\n")
   })
 
   expect first.findings.map(found => found.file) == ["log.1", "log", "log"]
@@ -55,20 +54,20 @@ test "a rotation during a scan loses nothing" {
 }
 
 test "a file that gains a line while it's scanned isn't left yet" {
-  add("log.1", "a=WAIT\na=")
-  add("log", "a=2\n")
-  first = scan_during(() => add("log.1", "1\n"))
+  add("a=WAIT\na=", to: "log.1")
+  add("a=2\n")
+  first = scan_during(() => add("1\n", to: "log.1"))
   expect first.values() == ["WAIT"] and not first.stopped_early
   expect scan(first.checkpoint).values() == ["1", "2"]
 }
 
 test "a newer file that's copied and emptied before the scan reaches it fails the scan" {
-  add("log.1", "a=WAIT\n")
-  add("log", "a=1\na=2\n")
+  add("a=WAIT\n", to: "log.1")
+  add("a=1\na=2\n")
   refill = each("", "a=3\n", "a=1\na=3\na=4\n")
   expect scan_during(() => {
     io.rename("log.1", "log.2")
-    add("log.1", io.read_text("log"))
+    add(io.read_text("log"), to: "log.1")
     Fs.write_file("log", refill)
   }) fails LogRewritten { name: "log" }
 
@@ -76,75 +75,38 @@ test "a newer file that's copied and emptied before the scan reaches it fails th
 }
 
 test "an older file that's cut while it's scanned fails the scan" {
-  add("log.1", "a=WAIT\n")
-  add("log", "a=1\n")
+  add("a=WAIT\n", to: "log.1")
+  add("a=1\n")
   expect scan_during(() => Fs.write_file("log.1", "")) fails LogRewritten { name: "log.1" }
 }
 
 test "a registry that fails in a newer file fails the whole scan" {
-  add("log.1", "a=1\n")
-  add("log", "a=FAIL\n")
+  add("a=1\n", to: "log.1")
+  add("a=FAIL\n")
   expect scan() fails RegistryDown {}
-}
-
-// A disk on which the files grow just before one of the reads or requests for a size, from 1.
-type LateWriter { before_call: Int, additions: List<(Text, Text)>, calls: Int = 0 }
-
-fn LateWriter.count_call(edit self) {
-  @calls += 1
-  if @calls != @before_call { return }
-  for (name, text) in @additions {
-    Fs.write_file(name, concat([Fs.files.get(name) else [], text]))
-  }
-}
-
-fn LateWriter.read(edit self, f: OpenFile, at: Int, edit into: [u8]) -> Int {
-  @count_call()
-  :ok(count) = Disk.read_at(f, at, edit into) else panic("the fake disk has no faults here")
-  count
-}
-
-LateWriter is Disk {
-  fn size(edit self, f: OpenFile) -> Disk.size {
-    @count_call()
-    Disk.size(f)
-  }
-
-  fn read_at(edit self, f: OpenFile, at: Int, edit into: [u8]) -> Disk.read_at {
-    :ok(@read(f, at, edit into))
-  }
-
-  fn read_at_yielding(edit self, f: OpenFile, at: Int, edit into: [u8]) -> Disk.read_at_yielding {
-    :ok(@read(f, at, edit into))
-  }
-
-  forward open, open_like, open_to_change, open_above, save_target, draft, draft_in_turn
-  forward draft_like, create_to_replace, publish, copy_range, write_at, sync, sync_yielding, resize
-  forward reserve, truncate_and_reopen, stat_file, lock, is_locked, sync_parent, unlink
-  forward keep_open, free_space, close, real_path
 }
 
 const three_files: List<Path> = ["log.2", "log.1", "log"]
 
 fn calls_of_a_scan() -> Int {
-  with Disk = LateWriter { before_call: 0, additions: [] } {
+  with Disk = SharedDisk {} {
     _ = scan(paths: three_files)
     Disk.calls
   }
 }
 
 test "a writer may finish one file and move to the next at any moment of a scan" {
-  add("log.2", "a=1\n")
-  add("log.1", each("a=2\na=", "a="))
-  add("log", "")
+  add("a=1\n", to: "log.2")
+  add(each("a=2\na=", "a="), to: "log.1")
+  add("")
   expected: List<Text> = if io.read("log.1").size > 2 {
     ["1", "2", "3", "4"]
   } else {
     ["1", "3", "4"]
   }
 
-  additions: List<(Text, Text)> = [("log.1", "3\n"), ("log", "a=4\n")]
-  first = with Disk = LateWriter { before_call: each(1..=calls_of_a_scan()), additions } {
+  writes: List<Write> = [:append("log.1", "3\n"), :append("log", "a=4\n")]
+  first = with Disk = SharedDisk { before_call: each(1..=calls_of_a_scan()), writes } {
     scan(paths: three_files)
   }
 
@@ -152,14 +114,14 @@ test "a writer may finish one file and move to the next at any moment of a scan"
 }
 
 test "a file's first line may be finished at any moment, and no record is examined twice" {
-  add("log.2", "a=1\n")
-  add("log.1", "a=")
-  add("log", "a=3\n")
+  add("a=1\n", to: "log.2")
+  add("a=", to: "log.1")
+  add("a=3\n")
   calls = calls_of_a_scan()
   var outcomes = List<List<Text>>()
   for before_call in 1..=calls {
     Fs.write_file("log.1", "a=")
-    first = with Disk = LateWriter { before_call, additions: [("log.1", "2\n")] } {
+    first = with Disk = SharedDisk { before_call, writes: [:append("log.1", "2\n")] } {
       scan(paths: three_files)
     }
 

@@ -1,41 +1,32 @@
 // A checkpoint keeps any key or value exactly when it's saved as JSON.
 
-import io
 import json
-import keywatch { Alert, Checkpoint, Finding, Report, Watchlist }
+import keywatch { Checkpoint, Finding }
 import system { FakeDisk }
+import ./helpers { FakeRegistry, Registry, reloaded, repeated, scan_of }
 
-with Fs, Disk, FileInfo, FileControl = FakeDisk.new()
-
-fn scan_of(contents: Str, from: Checkpoint, watched: Watchlist) -> Report {
-  Fs.write_file("log", contents)
-  keywatch.scan(io.open("log"), from, watched, (_, _) => true)
-}
+with Fs, Disk, FileInfo, FileControl = FakeDisk.new(), Registry = FakeRegistry.accepting_all
 
 // Gives the key each of these different values, saves the checkpoint, and gives it them again.
 // Each has to be new the first time, and a repeat the second, unless the key never left it.
 fn expect_remembered(key: Text, values: [Text]) {
-  watched = Watchlist([key])
   log = values.map(value => "{key}={value}\n").join("")
-  first = scan_of(log, Checkpoint(), watched)
+  first = scan_of(log, Checkpoint(), [key])
   expect first.findings.is_empty()
 
-  loaded = json.decode_saved<Checkpoint>(json.encode(first.checkpoint))
+  loaded = reloaded(first.checkpoint)
   expect loaded == first.checkpoint
 
   if values.last() is some(current) {
-    expect scan_of("{log}{key}={current}\n", loaded, watched).findings.is_empty()
+    expect scan_of("{log}{key}={current}\n", loaded, [key]).findings.is_empty()
   }
 
   var repeats = List<Finding>()
   for index, value in values {
-    line_number = values.size + index + 1
-    if values.size > 1 {
-      repeats.push(:alert(Alert { line_number, key, value, reason: :repeated }))
-    }
+    if values.size > 1 { repeats.push(repeated(values.size + index + 1, key, value)) }
   }
 
-  expect scan_of(log + log, loaded, watched).findings == repeats
+  expect scan_of(log + log, loaded, [key]).findings == repeats
 }
 
 // Several of these would become another of them if they were escaped or normalized wrongly.
