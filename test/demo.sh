@@ -1,85 +1,63 @@
 #!/bin/sh
-# Drives the built demo on real files.
-set -e
+# Drives the built demo on one real file.
+. test/helpers.sh
 
-work=$(mktemp -d)
-trap 'rm -rf "$work"' EXIT
-stet build demo/main.stet -o "$work/demo"
-cd "$work"
+begin "It resumes, and waits for a half-written record."
+add tls=1.3 tls=1.0 color=red color=red; printf tls=1. >> log
+run; printed 'line 2: tls = "1.0" was rejected'
+add 3
+run; printed 'line 5: tls = "1.3" was repeated'
+run; printed
 
-expect() {
-  [ "$1" = "$2" ] || { printf 'expected:\n%s\ngot:\n%s\n' "$2" "$1"; exit 1; }
-}
+begin "An alert that couldn't be written comes again."
+add tls=1.3; run
+add workers=0
+if ../demo log state > /dev/full 2> err; then exit 1; fi
+run; printed 'line 2: workers = "0" was rejected'
 
-echo "It resumes, and waits for a half-written record."
-printf 'tls=1.3\ntls=1.0\ncolor=red\ncolor=red\ntls=1.' > log
-./demo log state > out
-expect "$(cat out)" 'line 2: tls = "1.0" was rejected'
-printf '3\n' >> log
-./demo log state > out
-expect "$(cat out)" 'line 5: tls = "1.3" was repeated'
-./demo log state > out
-expect "$(cat out)" ''
-
-echo "An alert that couldn't be written comes again."
-echo 'workers=0' >> log
-if ./demo log state > /dev/full 2> err; then exit 1; fi
-./demo log state > out
-expect "$(cat out)" 'line 6: workers = "0" was rejected'
-
-echo "A log that was cut is refused, and the checkpoint stays."
-cp state before
+begin "A log that was cut is refused, and the checkpoint stays."
+add tls=1.3; run
 : > log
-if ./demo log state 2> err; then exit 1; fi
-grep -q 'cut or replaced' err
-cmp state before
+refused 1 'cut or replaced'
 
-echo "A damaged checkpoint is refused by name."
-echo '{' > damaged
-if ./demo log damaged 2> err; then exit 1; fi
-grep -q 'the checkpoint in damaged is damaged' err
+begin "A damaged checkpoint is refused by name."
+echo '{' > state
+refused 1 'the checkpoint in state is damaged'
 
-echo "One run works through a backlog of several batches."
-seq 250000 | sed 's/^/workers=x/' > backlog
-./demo backlog backlog-state > out
-seq 250000 | sed 's/.*/line &: workers = "x&" was rejected/' | cmp - out
-./demo backlog backlog-state > out
-expect "$(cat out)" ''
+begin "One run works through a backlog of several batches."
+records 1 250000 >> log
+run; workers_rejected 250000 | cmp - out
+run; printed
 
-echo "Runs that overlap each other and a writer raise each alert once."
-: > busy
-seq 200000 | sed 's/^/workers=x/' >> busy &
-runs=$!
-for run in 1 2 3 4 5 6; do
-  ./demo busy busy-state > "busy-out-$run" &
-  runs="$runs $!"
+begin "Runs that overlap each other and a writer raise each alert once."
+records 1 200000 >> log &
+jobs=$!
+for number in 1 2 3 4 5 6; do
+  ../demo log state > "out-$number" &
+  jobs="$jobs $!"
 done
-for run in $runs; do wait "$run"; done
-./demo busy busy-state > busy-out-last
-seq 200000 | sed 's/.*/line &: workers = "x&" was rejected/' | sort > wanted
-sort busy-out-* | cmp - wanted
+for job in $jobs; do wait "$job"; done
+run
+workers_rejected 200000 | sort > wanted
+sort out-* out | cmp - wanted
 
-echo "It gets through five million records, and two lines of 50 MB."
+begin "It gets through five million records, and two lines of 50 MB."
 {
   seq 1000000 | sed 's/.*/mode=m&\na=&\nb=&\nc=&\nd=&/'
   printf 'blob='; head -c 50000000 /dev/zero | tr '\0' x; echo
   printf 'blob='; head -c 50000000 /dev/zero; echo
-} > large
-./demo large large-state > out
-expect "$(cat out)" 'line 5000002: not a readable key=value record'
-echo 'mode=m1' >> large
-./demo large large-state > out
-expect "$(cat out)" 'line 5000003: mode = "m1" was repeated'
+} >> log
+run; printed 'line 5000002: not a readable key=value record'
+add mode=m1
+run; printed 'line 5000003: mode = "m1" was repeated'
 
-echo "It scans across the 4 GB mark, and resumes beyond it."
+begin "It scans across the 4 GB mark, and resumes beyond it."
 # The part that has been scanned is a hole, apart from its last 4096 bytes.
-truncate -s $((4294967292 - 4096)) huge
-yes other=1 | head -n 512 >> huge
+truncate -s $((4294967292 - 4096)) log
+yes other=1 | head -n 512 >> log
 echo '{"progress":{"offset":4294967292,"line_count":9,"history":{}},"tail_checksum":351695737}' \
-  > huge-state
-printf 'tls=1.0\ntls=1.3\n' >> huge
-./demo huge huge-state > out
-expect "$(cat out)" 'line 10: tls = "1.0" was rejected'
-printf 'tls=1.3\ntls=1.2\ntls=1.3\n' >> huge
-./demo huge huge-state > out
-expect "$(cat out)" 'line 14: tls = "1.3" was repeated'
+  > state
+add tls=1.0 tls=1.3
+run; printed 'line 10: tls = "1.0" was rejected'
+add tls=1.3 tls=1.2 tls=1.3
+run; printed 'line 14: tls = "1.3" was repeated'

@@ -1,19 +1,6 @@
 #!/bin/sh
 # Drives the built demo on a log that's rotated.
-set -e
-
-work=$(mktemp -d)
-trap 'rm -rf "$work"' EXIT
-stet build demo/main.stet -o "$work/demo"
-
-# Starts a case, with an empty log and no checkpoint.
-begin() {
-  echo "$1"
-  cd "$(mktemp -d "$work/case.XXXXXX")"
-  : > log
-}
-
-add() { printf '%s\n' "$@" >> log; }
+. test/helpers.sh
 
 shift_files() {
   if [ -e log.2 ]; then mv log.2 log.3; fi
@@ -23,63 +10,50 @@ shift_files() {
 rotate() { shift_files; mv log log.1; : > log; }
 copy_and_truncate() { shift_files; cp log log.1; : > log; }
 
-run() { ../demo log state --rotated 3 "$@" > out; }
-
-# Expects the last run to have printed exactly these lines.
-printed() { for line; do printf '%s\n' "$line"; done | diff - out; }
-
-# Expects a run with these options to exit with $1 and say $2, and to deliver and save nothing.
-refused() {
-  wanted=$1 message=$2 code=0
-  shift 2
-  cp state before
-  ../demo log state "$@" > out 2> err || code=$?
-  [ $code = "$wanted" ] && grep -qF -- "$message" err || { echo "exit $code"; cat err; exit 1; }
-  printed
-  cmp state before
-}
+# A run that follows the log through three rotations.
+follow() { run --rotated 3 "$@"; }
 
 begin "History and current values carry over a rotation."
-add tls=1.2 tls=1.3; run; printed
+add tls=1.2 tls=1.3; follow; printed
 add workers=0; rotate; add tls=1.3 tls=1.2
-run; printed 'log.1 line 3: workers = "0" was rejected' 'log line 2: tls = "1.2" was repeated'
+follow; printed 'log.1 line 3: workers = "0" was rejected' 'log line 2: tls = "1.2" was repeated'
 grep -q '"offset":16,"line_count":2,' state
-run; printed
+follow; printed
 
 begin "It follows several rotations, from a new checkpoint too."
-add mode=a; run
+add mode=a; follow
 add mode=b; rotate; add mode=debug; rotate; rotate; add mode=a
 for _ in resumed new; do
-  run; printed 'log.2 line 1: mode = "debug" was rejected' 'log line 1: mode = "a" was repeated'
+  follow; printed 'log.2 line 1: mode = "debug" was rejected' 'log line 1: mode = "a" was repeated'
   rm state
 done
 
 begin "It leaves a file only once a newer one has a complete line."
 printf 'tls=1.3\ntls=1.' >> log; rotate
-run; printed
+follow; printed
 printf '0\nmode=de' >> log.1
-run; printed 'log.1 line 2: tls = "1.0" was rejected'
+follow; printed 'log.1 line 2: tls = "1.0" was rejected'
 printf bug >> log
-run; printed
+follow; printed
 echo >> log
-run
+follow
 printed 'log.1 line 3: not a readable key=value record' \
   'log line 1: not a readable key=value record'
-run; printed
+follow; printed
 
 for link in : 'ln log.1 log.2' 'ln -s "$PWD/log.1" log.2'; do
   begin "It resumes in the file that a one-file scan stopped in, though another fits ($link)."
   add tls=1.0
-  ../demo log state > out; printed 'line 1: tls = "1.0" was rejected'
+  run; printed 'line 1: tls = "1.0" was rejected'
   rotate; add tls=1.0; eval "$link"
-  run; printed 'log line 1: tls = "1.0" was rejected'
-  run; printed
+  follow; printed 'log line 1: tls = "1.0" was rejected'
+  follow; printed
 done
 
 begin "After a copy and truncate, it resumes in the copy."
-add tls=1.2 tls=1.3; run
+add tls=1.2 tls=1.3; follow
 add mode=debug; copy_and_truncate; add tls=1.2
-run; printed 'log.1 line 3: mode = "debug" was rejected' 'log line 1: tls = "1.2" was repeated'
+follow; printed 'log.1 line 3: mode = "debug" was rejected' 'log line 1: tls = "1.2" was repeated'
 
 begin "It doesn't choose between files that fit an earlier version's checkpoint."
 printf '%s' '{"progress":{"offset":16,"line_count":2,"history":{"tls":["1.2","1.3"]},' \
@@ -87,18 +61,18 @@ printf '%s' '{"progress":{"offset":16,"line_count":2,"history":{"tls":["1.2","1.
 add tls=1.2 tls=1.3; rotate; add tls=1.2 tls=1.3 workers=0; rotate; add tls=1.2
 refused 1 'several files fit the checkpoint: log.2, log.1' --rotated 3
 refused 1 'several files fit the checkpoint: log.2, log.1' --rotated 3 --accept-gap
-../demo log state --rotated 1 > out
+run --rotated 1
 printed 'log.1 line 3: workers = "0" was rejected' 'log line 1: tls = "1.2" was repeated'
 
 begin "It passes a lost place only if the gap is accepted."
-add tls=1.2 tls=1.3; run
+add tls=1.2 tls=1.3; follow
 rotate; rm log.1; add tls=1.3
 refused 1 'the place is lost' --rotated 3
-run --accept-gap; printed 'records may have been missed' 'log line 1: tls = "1.3" was repeated'
-run --accept-gap; printed
+follow --accept-gap; printed 'records may have been missed' 'log line 1: tls = "1.3" was repeated'
+follow --accept-gap; printed
 
 begin "No other failure is taken for a gap."
-add tls=1.2; run
+add tls=1.2; follow
 refused 2 '--accept-gap needs --rotated' --accept-gap
 mkdir log.1
 refused 1 'log.1' --rotated 3 --accept-gap
@@ -107,9 +81,7 @@ refused 1 'there are no log files' --rotated 3 --accept-gap
 
 begin "It skips the files that don't exist, even the newest."
 echo tls=1.0 > log.3; echo tls=1.1 > log.1; echo mode=debug > log.4; rm log
-run; printed 'log.3 line 1: tls = "1.0" was rejected' 'log.1 line 1: tls = "1.1" was rejected'
-
-records() { seq "$1" "$2" | sed 's/^/workers=x/'; }
+follow; printed 'log.3 line 1: tls = "1.0" was rejected' 'log.1 line 1: tls = "1.1" was rejected'
 
 # Expects the file $1 to reject each value up to $2, once and in order, and to say nothing else.
 rejected_up_to() {
@@ -126,9 +98,9 @@ begin "Runs beside a writer that rotates reject each value once, in order."
   done
   : > finished
 } &
-while [ ! -e finished ]; do run; cat out >> all; done
+while [ ! -e finished ]; do follow; cat out >> all; done
 wait $!
-run; cat out >> all
+follow; cat out >> all
 rejected_up_to all 200000
 
 # Runs the demo with the options after $1, and runs the command $1 while it waits to print its first
@@ -145,7 +117,7 @@ rotate_past_the_list() { rotate; records 250011 250020 >> log; }
 begin "A run finishes a file that's rotated out of its list between batches."
 records 1 250000 >> log; rotate; records 250001 250010 >> log
 run_around rotate_past_the_list --rotated 1 --accept-gap
-run; cat out >> all
+follow; cat out >> all
 rejected_up_to all 250020
 
 copy_and_go_on() { copy_and_truncate; records 150011 150020 >> log; }
@@ -154,9 +126,8 @@ records 1 150010 >> log
 run_around copy_and_go_on --rotated 1 --accept-gap
 rejected_up_to all 150020
 
-# The alerts that the first $2 records give in the file $1.
-workers_rejected() { seq "$2" | sed "s/.*/$1 line &: workers = \"x&\" was rejected/"; }
-tls_rejected() { seq "$2" | sed "s/.*/$1 line &: tls = \"1.0\" was rejected/"; }
+# Like `workers_rejected`, for lines that are all tls=1.0.
+tls_rejected() { seq "$1" | sed "s/.*/$2 line &: tls = \"1.0\" was rejected/"; }
 
 copy_over_the_backlog() { rm log.1; cp log log.1; : > log; add mode=debug; }
 for option in '' --accept-gap; do
@@ -164,11 +135,11 @@ for option in '' --accept-gap; do
   records 1 150000 > log.1; add tls=1.0
   run_around copy_over_the_backlog --rotated 1 $option
   {
-    workers_rejected log.1 150000
-    tls_rejected log.1 1
+    workers_rejected 150000 log.1
+    tls_rejected 1 log.1
     echo 'log line 1: mode = "debug" was rejected'
   } | cmp - all
-  ../demo log state --rotated 1 $option > out; printed
+  run --rotated 1 $option; printed
 done
 
 begin "A run finishes a renamed file, though the next one starts with the same lines."
@@ -176,16 +147,16 @@ yes tls=1.0 | head -n 150000 > log
 { cat log; echo mode=debug; } > log.1
 run_around rotate --rotated 1
 {
-  tls_rejected log.1 150000
+  tls_rejected 150000 log.1
   echo 'log.1 line 150001: mode = "debug" was rejected'
-  tls_rejected log.1 150000
+  tls_rejected 150000 log.1
 } | cmp - all
-../demo log state --rotated 1 > out; printed
+run --rotated 1; printed
 
 begin "A run finishes its backlog when none of its names has a file any more."
 records 1 150000 >> log; add tls=1.0
 run_around 'mv log log.1' --rotated 0
-{ workers_rejected log 150000; echo 'log line 150001: tls = "1.0" was rejected'; } | cmp - all
+{ workers_rejected 150000 log; echo 'log line 150001: tls = "1.0" was rejected'; } | cmp - all
 refused 1 'there are no log files to scan' --rotated 0
 add mode=debug
-../demo log state --rotated 1 > out; printed 'log line 1: mode = "debug" was rejected'
+run --rotated 1; printed 'log line 1: mode = "debug" was rejected'

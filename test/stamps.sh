@@ -1,23 +1,6 @@
 #!/bin/sh
 # Drives the built demo on logs whose records have stamps.
-set -e
-
-work=$(mktemp -d)
-trap 'rm -rf "$work"' EXIT
-stet build demo/main.stet -o "$work/demo"
-
-# Starts a case, with an empty log and no checkpoint.
-begin() {
-  echo "$1"
-  cd "$(mktemp -d "$work/case.XXXXXX")"
-  : > log
-}
-
-add() { printf '%b\n' "$@" >> log; }
-run() { ../demo log state "$@" > out; }
-
-# Expects the last run to have printed exactly these lines.
-printed() { for line; do printf '%s\n' "$line"; done | diff - out; }
+. test/helpers.sh
 
 begin "Stamped records raise alerts, which don't show the stamp."
 add '2027-01-07T10:00:00Z tls=1.2' '2027-01-07T10:05:00Z tls=1.3' '2027-01-07T10:06:00Z color=red' \
