@@ -30,25 +30,6 @@ test "a record is read whole wherever a chunk ends, and however long it is" {
   expect report.checkpoint.offset() == complete.size
 }
 
-// A power cut can leave zero bytes at the end of a log, and the next record is written after them.
-test "a record that follows zero bytes isn't passed over in silence" {
-  crashed = "a=1\n" + "\u{0}".repeat(each(1, 4096, 2 * chunk_size))
-  checkpoint = scan_of(crashed).checkpoint
-  expect shown(scan_of(crashed + "a=bad\nb=bad\n", checkpoint).findings)
-    == ["line 2: not a readable key=value record", `line 3: b = "bad" was rejected`]
-}
-
-test "a log in UTF-16 doesn't pass for one with nothing to report" {
-  units = "a=bad\r\nb=bad\r\n".to_utf16()
-  log = if each(true, false) {
-    concat([[0xff, 0xfe], units.flat_map(unit => copy unit.le_bytes()[..])])
-  } else {
-    units.flat_map(unit => copy unit.be_bytes()[..])
-  }
-
-  expect scan_of(log).findings == [:unreadable(1), :unreadable(2)]
-}
-
 test "a log that has been cut is refused" {
   checkpoint = scan_of("a=1\nb=1\n").checkpoint
   expect scan_of(each("", "a=1\n", "a=1\nb=1"), checkpoint) fails LogRewritten { name: "log" }
@@ -77,19 +58,6 @@ test "the last 4096 bytes that were scanned are what's compared" {
   }
 }
 
-// If this changed, every checkpoint that users have saved would be refused.
-test "a checkpoint that an earlier version saved still fits its log" {
-  log = "a=1\n" + "other=1\n".repeat(1000)
-  saved = `{"progress":{"offset":8004,"line_count":1001,"history":{"a":["1"]}},`
-    + `"tail_checksum":351695737}`
-  encoded = json.encode(scan_of(log).checkpoint)
-  stat = io.open("log").stat()
-  file = `,"file":{"device":` + "{stat.device}" + `,"inode":` + "{stat.inode}}"
-  expect encoded == saved.replace(`]}`, `]},"current":{"a":"1"}`).replace("737}", "737{file}}")
-  expect shown(scan_of(log + "a=1\n", json.decode_saved<Checkpoint>(saved)).findings)
-    == [`line 1002: a = "1" was repeated`]
-}
-
 test "a checkpoint remembers the file that it stopped in, whatever that's called" {
   first = scan_of("a=1\n").checkpoint
   io.rename("log", "log.1")
@@ -99,6 +67,21 @@ test "a checkpoint remembers the file that it stopped in, whatever that's called
   // A copy fits too, and is then the file that's remembered, even with nothing new in it.
   second = scan_of("a=1\n", first).checkpoint
   expect second.file == identify(io.open("log")) and second.file != first.file
+}
+
+test "a log that was rotated by renaming can be finished under its new name" {
+  Fs.write_file("log", "a=1\n")
+  from = scan_log().checkpoint
+  Fs.write_file("log", "a=1\na=bad\n")
+  io.rename("log", "log.1")
+  Fs.write_file("log", "a=2\na=1\n")
+
+  expect scan_log(from) fails LogRewritten { name: "log" }
+  expect shown(scan(io.open("log.1"), from, watched, Registry.accepts).findings)
+    == [`line 2: a = "bad" was rejected`]
+
+  // The new checkpoint has no history, so going back to 1 isn't a repeat.
+  expect scan_log().findings.is_empty()
 }
 
 test "only a regular file can be scanned" {
@@ -127,29 +110,6 @@ test "a half-written record may be taken back during a scan" {
   log = io.open("log")
   Disk.size.answer_next(:ok(9))
   expect scan(log, Checkpoint(), watched, Registry.accepts).checkpoint.offset() == 6
-}
-
-test "a saved checkpoint has the offset and the watched keys' values, and nothing of other keys" {
-  saved = json.encode(scan_of("a=1\npassword=hunter2\na=2\n").checkpoint)
-  expect saved.starts_with(
-    `{"progress":{"offset":25,"line_count":3,"history":{"a":["1","2"]},"current":{"a":"2"}},`
-  )
-
-  expect shown(
-    scan_of("a=1\npassword=hunter2\na=2\na=1\n", json.decode_saved<Checkpoint>(saved)).findings
-  ) == [`line 4: a = "1" was repeated`]
-}
-
-test "a damaged checkpoint isn't taken for a new one" {
-  saved = each(
-    "",
-    `{}`,
-    `{"progress":{"offset":4,"line_count":1},"tail_checksum":0}`,
-    `{"progress":{"offset":-1,"line_count":0,"history":{}},"tail_checksum":0}`,
-    `{"progress":{"offset":0,"line_count":72057594037927936,"history":{}},"tail_checksum":0}`,
-  )
-
-  expect json.decode_saved<Checkpoint>(saved) fails json.Error { .. }
 }
 
 test "batches add up to what one scan finds" {

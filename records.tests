@@ -89,6 +89,10 @@ test "a key that no record could have can't be watched" {
   expect Watchlist(["mode", key]) fails InvalidKey { .. }
 }
 
+test "a key with a zero byte can't be watched" {
+  expect Watchlist(["a\u{0}b"]) fails InvalidKey { key: "a\u{0}b" }
+}
+
 test "any key that can be watched is found in its record" (key: Text) {
   only_key = Watchlist([key]) catch _ { return }
   expect read_line("{key}=1", only_key) == :change(key, "1")

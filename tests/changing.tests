@@ -50,21 +50,6 @@ test "a cut in the part that a scan hasn't reached just ends the scan there" {
   expect report.findings.is_empty() and report.checkpoint.offset() == long_log("1").size
 }
 
-test "a log that was rotated by renaming can be finished under its new name" {
-  Fs.write_file("log", "a=1\n")
-  from = scan(Checkpoint()).checkpoint
-  Fs.write_file("log", "a=1\na=bad\n")
-  io.rename("log", "log.1")
-  Fs.write_file("log", "a=2\na=1\n")
-
-  expect scan(from) fails LogRewritten { name: "log" }
-  expect shown(keywatch.scan(io.open("log.1"), from, watched, accepts).findings)
-    == [`line 2: a = "bad" was rejected`]
-
-  // The new checkpoint has no history, so going back to 1 isn't a repeat.
-  expect scan(Checkpoint()).findings.is_empty()
-}
-
 test "the start of one log isn't joined to the end of another" {
   Fs.write_file("log", long_log("1"))
   expect scan_while_it_becomes(long_log("2")) fails LogRewritten { name: "log" }

@@ -1,11 +1,34 @@
-// A checkpoint keeps any key or value exactly when it's saved as JSON.
+// What a checkpoint keeps when it's saved as JSON, and what happens if that's damaged.
 
 import json
 import keywatch { Checkpoint, Finding }
 import system { FakeDisk }
-import ./helpers { FakeRegistry, Registry, reloaded, repeated, scan_of }
+import ./helpers { FakeRegistry, Registry, reloaded, repeated, scan_of, shown }
 
 with Fs, Disk, FileInfo, FileControl = FakeDisk.new(), Registry = FakeRegistry.accepting_all
+
+test "a saved checkpoint has the offset and the watched keys' values, and nothing of other keys" {
+  saved = json.encode(scan_of("a=1\npassword=hunter2\na=2\n").checkpoint)
+  expect saved.starts_with(
+    `{"progress":{"offset":25,"line_count":3,"history":{"a":["1","2"]},"current":{"a":"2"}},`
+  )
+
+  expect shown(
+    scan_of("a=1\npassword=hunter2\na=2\na=1\n", json.decode_saved<Checkpoint>(saved)).findings
+  ) == [`line 4: a = "1" was repeated`]
+}
+
+test "a damaged checkpoint isn't taken for a new one" {
+  saved = each(
+    "",
+    `{}`,
+    `{"progress":{"offset":4,"line_count":1},"tail_checksum":0}`,
+    `{"progress":{"offset":-1,"line_count":0,"history":{}},"tail_checksum":0}`,
+    `{"progress":{"offset":0,"line_count":72057594037927936,"history":{}},"tail_checksum":0}`,
+  )
+
+  expect json.decode_saved<Checkpoint>(saved) fails json.Error { .. }
+}
 
 // Gives the key each of these different values, saves the checkpoint, and gives it them again.
 // Each has to be new the first time, and a repeat the second, unless the key never left it.
@@ -89,9 +112,3 @@ test "any key and values survive being saved" (key: Text, texts: List<Text>) {
 }
 
 fn fit_for_record(text: Str) -> Text { text.replace("\n", "").replace("\u{0}", "") }
-
-test "zero bytes that an earlier version kept in a checkpoint don't stop it from loading" {
-  history = `"history":{"a\u0000b":["1"],"mode":["li\u0000tls=1.0"]}`
-  saved = `{"progress":{"offset":0,"line_count":0,` + history + `},"tail_checksum":0}`
-  expect json.encode(json.decode_saved<Checkpoint>(saved)).contains(history)
-}

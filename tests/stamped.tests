@@ -1,9 +1,23 @@
-// Worked examples of keys that look like a stamp, or start with one.
+// Scans of records that have stamps, and of keys that look like one or start with one.
 
+import json
 import system { FakeDisk }
 import ./helpers { FakeRegistry, Registry, scan_of, shown }
 
 with Fs, Disk, FileInfo, FileControl = FakeDisk.new(), Registry = FakeRegistry.rejecting_bad
+
+test "a caller that watches a key with a space is asked about it without the stamp"
+    with Registry = FakeRegistry.like_the_demo {
+  report = scan_of("10:00 max workers=3\n10:01 workers=3\n", keys: ["max workers"])
+  expect shown(report.findings) == [`line 1: max workers = "3" was rejected`]
+  expect Registry.accepts.calls.size == 1
+  expect Registry.accepts(key: "max workers", value: "3") called
+}
+
+test "a checkpoint has nothing of a stamp" {
+  saved = json.encode(scan_of("10:00 tls=1.2\n[10:01] tls=1.3\n").checkpoint)
+  expect saved.contains(`"history":{"tls":["1.2","1.3"]},"current":{"tls":"1.3"}}`)
+}
 
 fn findings_in(lines: [Text], keys: [Text]) -> List<Text> {
   shown(scan_of(lines.join("\n") + "\n", keys: keys).findings)
