@@ -255,7 +255,8 @@ fn Rotating.new() -> Rotating {
 
 // Returns whether the batch stopped early.
 fn Rotating.scan(edit self, batch_size: BatchSize?) -> Bool {
-  files = List.filled_by(@parts.size, at => io.open("logs/{@parts.size - 1 - at}"))
+  paths: List<Path> = List.filled_by(@parts.size, at => "logs/{@parts.size - 1 - at}")
+  files = keywatch.open_rotated(paths, io.open)
   from = json.decode_saved<Checkpoint>(@saved)
   watched = Watchlist(watched_keys)
   report = keywatch.scan_rotated(files, from, watched, Registry.accepts, batch_size)

@@ -21,7 +21,7 @@ fn rotate() {
 }
 
 fn open_files(paths: [Path] = ["log.3", "log.2", "log.1", "log"]) -> List<io.File> {
-  paths.filter(path => io.exists(path)).map(path => io.open(path))
+  keywatch.open_rotated(paths, io.open)
 }
 
 fn scan(from: Checkpoint = Checkpoint(), batch_size: BatchSize? = none) -> RotatedReport {

@@ -20,7 +20,7 @@ fn accepts(_key: Str, value: Str) -> Bool {
 }
 
 fn scan(from: Checkpoint = Checkpoint(), paths: [Path] = ["log.1", "log"]) -> RotatedReport {
-  keywatch.scan_rotated(paths.map(path => io.open(path)), from, watched, accepts)
+  keywatch.scan_rotated(keywatch.open_rotated(paths, io.open), from, watched, accepts)
 }
 
 // Makes the change while the registry is judging WAIT.
