@@ -93,6 +93,11 @@ test "a key with a zero byte can't be watched" {
   expect Watchlist(["a\u{0}b"]) fails InvalidKey { key: "a\u{0}b" }
 }
 
+test "a key that's refused is named" {
+  expect Watchlist(["a=b"]) fails InvalidKey { key: "a=b" }
+  expect "{InvalidKey { key: "a=b" }}" == `no record can have the key "a=b"`
+}
+
 test "any key that can be watched is found in its record" (key: Text) {
   only_key = Watchlist([key]) catch _ { return }
   expect read_line("{key}=1", only_key) == :change(key, "1")

@@ -9,6 +9,15 @@ add 3
 run; printed 'line 5: tls = "1.3" was repeated'
 run; printed
 
+begin "A torn record hides one that's joined to it, and CR alone ends no line."
+add color=retls=1.0
+run; printed
+printf 'tls=1.0\rmode=debug\r' >> log
+run; printed
+grep -q '"offset":16,' state
+echo >> log
+run; printed 'line 2: tls = "1.0\rmode=debug" was rejected'
+
 begin "An alert that couldn't be written comes again."
 add tls=1.3; run
 add workers=0

@@ -41,6 +41,12 @@ printed 'log.1 line 3: not a readable key=value record' \
   'log line 1: not a readable key=value record'
 follow; printed
 
+begin "A write to a file that it has left is never examined."
+echo tls=1.2 > log.1; add mode=a
+run --rotated 1; printed
+echo tls=1.0 >> log.1; add mode=debug
+run --rotated 1; printed 'log line 2: mode = "debug" was rejected'
+
 for link in : 'ln log.1 log.2' 'ln -s "$PWD/log.1" log.2'; do
   begin "It resumes in the file that a one-file scan stopped in, though another fits ($link)."
   add tls=1.0
@@ -54,6 +60,22 @@ begin "After a copy and truncate, it resumes in the copy."
 add tls=1.2 tls=1.3; follow
 add mode=debug; copy_and_truncate; add tls=1.2
 follow; printed 'log.1 line 3: mode = "debug" was rejected' 'log line 1: tls = "1.2" was repeated'
+
+begin "After a copy and truncate, a new log that starts alike hides the rest of the copy."
+add tls=1.3; follow; printed
+add tls=1.0; copy_and_truncate; add tls=1.3
+follow; printed
+
+begin "Two copies with the same lines fail each run, until one is left out."
+add tls=1.2; follow; printed
+copy_and_truncate; follow; printed
+add tls=1.2; follow; printed
+copy_and_truncate
+refused 1 'several files fit the checkpoint: log.2, log.1' --rotated 3
+add mode=debug
+refused 1 'several files fit the checkpoint: log.2, log.1' --rotated 3 --accept-gap
+run --rotated 1; printed 'log line 1: mode = "debug" was rejected'
+follow; printed
 
 begin "It doesn't choose between files that fit an earlier version's checkpoint."
 printf '%s' '{"progress":{"offset":16,"line_count":2,"history":{"tls":["1.2","1.3"]},' \
@@ -160,3 +182,21 @@ run_around 'mv log log.1' --rotated 0
 refused 1 'there are no log files to scan' --rotated 0
 add mode=debug
 run --rotated 1; printed 'log line 1: mode = "debug" was rejected'
+
+rotate_twice() { rotate; add tls=1.0; rotate; add mode=debug; }
+begin "A file that comes and goes unseen between two batches is missed."
+records 1 150000 >> log
+run_around rotate_twice --rotated 0
+{ workers_rejected 150000 log; echo 'log line 1: mode = "debug" was rejected'; } | cmp - all
+run --rotated 0; printed
+
+replace_with_longer_copy() { { cat log; echo tls=1.0; } > longer; mv longer log; }
+begin "A log that's replaced by a longer copy of itself between two batches is examined twice."
+records 1 150000 >> log
+run_around replace_with_longer_copy --rotated 0
+{
+  workers_rejected 150000 log
+  workers_rejected 150000 log | sed 'p; s/rejected/repeated/'
+  echo 'log line 150001: tls = "1.0" was rejected'
+} | cmp - all
+run --rotated 0; printed

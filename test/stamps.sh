@@ -21,6 +21,11 @@ begin "A key with a space in it is read whole after a stamp."
 add '10:00 max workers=3' '10:01 workers=3'
 run; printed 'line 1: not a readable key=value record'
 
+begin "A byte-order mark is dropped at the start of a line or after a stamp, but not after a space."
+mark='\0357\0273\0277'
+add " ${mark}tls=1.0" "$mark tls=1.1" "10:00  ${mark}tls=1.0"
+run; printed 'line 2: tls = "1.1" was rejected' 'line 3: tls = "1.0" was rejected'
+
 begin "A half-written stamp waits for its line feed."
 add '10:00 tls=1.2' '10:01 tls=1.3'; printf 10:0 >> log
 run; printed
