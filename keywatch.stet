@@ -3,7 +3,7 @@
 
 pub module
 
-part opening, rotation
+part batch_lemmas, opening, rotation
 
 import crc
 import io
@@ -11,7 +11,9 @@ import json { Json }
 import ./findings
 import ./progress { Progress, ask }
 import ./records
-import ./rules { events_of, has_tail, is_scan, keeps_unwatched, records_between, tail_of }
+import ./rules {
+  Event, events_of, has_tail, has_values, is_scan, keeps_unwatched, records_between, tail_of,
+}
 import ./rotation_rules {
   Part, has_reached, in_file, is_caught_up, is_scan_across, named_events, torn_notice,
 }

@@ -68,7 +68,7 @@ spec fn are_parts(logs: [LogFile], parts: [Part]) -> Bool {
   }
 }
 
-// Resumes in the first of these files, and goes on through the newer ones.
+// Resumes in the first of these files, and goes on through the newer ones as far as the goal.
 fn scan_from<E>(
   logs: [LogFile],
   take from: Checkpoint,
@@ -120,113 +120,158 @@ fn scan_from<E>(
   // This comes before any older file's size is taken. A writer that has moved on has finished with
   // the old file, so its last records can't slip in between.
   goal = find_goal(logs)
+  last = if goal is some(newest) { newest.position } else { 0 }
 
-  var at = 0, checkpoint = take from, found = List<FileFinding>(), stopped_early = false
-  loop {
-    invariant 0 <= at <= if goal is some(newest) { newest.position } else { 0 }
-    invariant at == 0 or checkpoint.offset() == 0
-    invariant every parts: List<Part> {
-      if are_parts(logs, parts) and (old from).fits(parts[0].contents) {
-        checkpoint.fits(parts[at].contents)
-      }
-    }
-
+  var batch = RotatedReport { findings: [], checkpoint: from, stopped_early: false }
+  for at in 0..last {
     invariant ask never failed _
-    invariant if batch_size is some(enough) { found.size < enough + at }
-    invariant every parts: List<Part> {
-      if are_parts(logs, parts) { is_goal(parts, goal) }
-    }
-
+    invariant if batch_size is some(enough) { batch.findings.size < enough + at }
     invariant every parts: List<Part> {
       if are_parts(logs, parts) {
-        has_reached(parts, at, origin, checkpoint.progress, named_events(found), watched, accepts)
+        is_goal(parts, goal)
+          and batch.has_reached(parts, at, origin, watched, accepts)
+          and (if (old from).fits(parts[0].contents) { batch.checkpoint.fits(parts[at].contents) })
       }
     }
 
-    log = logs[at].file
-    room = batch_size.map(enough => BatchSize(max(enough - found.size, 1)))
-    spec before = checkpoint.progress
-    spec reported = named_events(found)
-    report = scan(log, checkpoint, watched, accepts, room)
-    spec added = events_of(report.findings)
-    found.append(report.findings.map(finding => FileFinding { file: log.name, finding }))
-    (checkpoint, stopped_early) = (take report.checkpoint, report.stopped_early)
-    spec after = checkpoint.progress
-    spec events = named_events(found)
-    prove events == reported + in_file(log.name, added)
-    prove every parts: List<Part> {
-      if are_parts(logs, parts) {
-        is_scan_across(parts, at, origin, after, events, watched, accepts)
-      }
-    } by {
-      if are_parts(logs, parts) {
-        rotation_lemmas.scan_extends(
-          parts, at, origin, before, after, reported, added, watched, accepts,
-        )
+    has_left = batch.pass_file(logs[at].file, watched, accepts, batch_size)
+    if not has_left { return batch }
+  }
+
+  batch.scan_file(logs[last].file, watched, accepts, batch_size)
+  if goal is some(newest) { newest.confirm(logs[last].file, batch.checkpoint) }
+  batch
+}
+
+// Scans a file that has newer lines after it, and leaves it. Returns false if the batch ends in the
+// file instead, because the batch is full or the file is still being written.
+fn RotatedReport.pass_file<E>(
+  edit self,
+  log: io.File,
+  watched: Watchlist,
+  accepts: readonly fn(key: Str, value: Str) -> Bool fails E,
+  batch_size: BatchSize?,
+) -> Bool fails E | io.Error | LogRewritten {
+  // These claims, and those on the next two functions, are `scan_from`'s for one file.
+  claim every parts: List<Part>, at: Int, origin: Progress {
+    if succeeds
+        and is_part(log, parts, at)
+        and (old self).has_reached(parts, at, origin, watched, accepts) {
+      if result {
+        @has_reached(parts, at + 1, origin, watched, accepts)
+      } else {
+        @has_scanned(parts, at, origin, watched, accepts) and @stopped_early
       }
     }
+  } except [accepts]
 
-    newest = goal else break
-    if at == newest.position {
-      // If it was copied and emptied while the older files were scanned, records were missed.
-      if checkpoint.offset() == 0 { fail LogRewritten { name: log.name } }
-      confirm_tail(log, newest.line_end, newest.tail)
-      break
+  claim every contents: List<u8> {
+    if fails LogRewritten(_) and io.holds(log.name, contents) {
+      not (old @checkpoint).fits(contents)
+    }
+  } except [accepts]
+
+  claim if succeeds { ask never failed _ and result == (@checkpoint.offset() == 0) }
+  claim if succeeds and result {
+    every contents: List<u8> { @checkpoint.fits(contents) }
+  }
+
+  claim if succeeds and @stopped_early { batch_size is some(enough) and @findings.size >= enough }
+  claim if succeeds and batch_size is some(enough) {
+    @findings.size < max(enough, old @findings.size + 1) + if result { 1 } else { 2 * 65_536 }
+  }
+
+  loop {
+    invariant ask never failed _ and @findings.size == old @findings.size
+    invariant every contents: List<u8> {
+      if io.holds(log.name, contents) { identical(self, old self) }
     }
 
-    // The scan can't end at the start of a file, since that checkpoint would go back to the oldest.
-    can_end = checkpoint.offset() > 0
-    stopped_early = can_end and batch_size is some(enough) and found.size >= enough
-    if stopped_early { break }
+    @scan_file(log, watched, accepts, batch_size)
 
-    match rest_of(log, checkpoint.offset()) {
-      :nothing => {}
-      :torn => {
-        found.push(FileFinding {
-          file: log.name,
-          finding: :unreadable(checkpoint.line_count() + 1),
+    // A batch can't end at the start of a file, since that checkpoint would go back to the oldest.
+    // So it goes on there even if it's full.
+    can_end = @checkpoint.offset() > 0
+    @stopped_early = can_end and batch_size is some(enough) and @findings.size >= enough
+    if @stopped_early { return false }
+
+    spec scanned = self
+    has_left = @leave_if_finished(log)
+    proof leaving_moves_batch_on(scanned, self, watched, accepts)
+    if has_left { return true }
+
+    // The file has gained a line, which is left for the next batch. If that's its first line, this
+    // batch has to go round again.
+    if can_end { return false }
+  }
+}
+
+// Scans on in the file that the batch has reached, as far as there's room for its findings.
+fn RotatedReport.scan_file<E>(
+  edit self,
+  log: io.File,
+  watched: Watchlist,
+  accepts: readonly fn(key: Str, value: Str) -> Bool fails E,
+  batch_size: BatchSize?,
+) fails E | io.Error | LogRewritten {
+  claim every parts: List<Part>, at: Int, origin: Progress {
+    if succeeds
+        and is_part(log, parts, at)
+        and (old self).has_reached(parts, at, origin, watched, accepts) {
+      @has_scanned(parts, at, origin, watched, accepts)
+    }
+  } except [accepts]
+
+  claim every contents: List<u8> {
+    if io.holds(log.name, contents) {
+      (if fails LogRewritten(_) { not (old @checkpoint).fits(contents) })
+        and (if succeeds and not @stopped_early { not contents[@checkpoint.offset()..].has('\n') })
+    }
+  } except [accepts]
+
+  claim if succeeds { ask never failed _ }
+  claim if succeeds and @checkpoint.offset() == 0 { @findings.size == old @findings.size }
+  claim if succeeds and @stopped_early {
+    @checkpoint.offset() > 0 and batch_size is some(enough) and @findings.size >= enough
+  }
+
+  claim if succeeds and batch_size is some(enough) {
+    @findings.size < max(enough, old @findings.size + 1) + 2 * 65_536
+  }
+
+  room = batch_size.map(enough => BatchSize(max(enough - @findings.size, 1)))
+
+  // Taking the checkpoint out saves copying the whole history.
+  report = scan(log, replace(edit @checkpoint, Checkpoint()), watched, accepts, room)
+  spec added = events_of(report.findings)
+  @findings.append(report.findings.map(finding => FileFinding { file: log.name, finding }))
+  (@checkpoint, @stopped_early) = (take report.checkpoint, report.stopped_early)
+  proof scanning_moves_batch_on(old self, self, log.name, added, watched, accepts)
+}
+
+// Goes to the start of the next file, unless this one has more complete lines. Any bytes after its
+// last line feed will now never be finished, so they're reported as unreadable.
+fn RotatedReport.leave_if_finished(edit self, log: io.File) -> Bool {
+  claim every contents: List<u8> {
+    if succeeds and io.holds(log.name, contents) and (old @checkpoint).fits(contents) {
+      result == not contents[(old @checkpoint).offset()..].has('\n')
+        and (if result {
+          is_leaving(Part { name: log.name, contents }, old self, self)
         })
-      }
-      // It's still being written, so it isn't left yet.
-      :lines(_) => if can_end { break } else { continue }
-    }
-
-    checkpoint.rewind()
-    prove every parts: List<Part> {
-      if are_parts(logs, parts) {
-        has_reached(
-          parts,
-          at + 1,
-          origin,
-          checkpoint.progress,
-          named_events(found),
-          watched,
-          accepts,
-        )
-      }
-    } by {
-      if are_parts(logs, parts) {
-        prove not parts[at].contents[after.offset..].has('\n')
-        prove named_events(found) == events + torn_notice(parts[at], after.offset, after.line_count)
-        rotation_lemmas.leaving_reaches_next(
-          parts, at, origin, after, checkpoint.progress, events, watched, accepts,
-        )
-      }
-    }
-
-    at += 1
-  }
-
-  prove at == 0 or checkpoint.offset() > 0
-  prove every parts: List<Part> {
-    if are_parts(logs, parts) {
-      is_scan_across(parts, at, origin, checkpoint.progress, named_events(found), watched, accepts)
-        and checkpoint.fits(parts[at].contents)
-        and (stopped_early or is_caught_up(parts, at, checkpoint.offset()))
     }
   }
 
-  RotatedReport { findings: found, checkpoint, stopped_early }
+  match rest_of(log, @checkpoint.offset()) {
+    :lines(_) => return false
+    :torn => {
+      line_number = @checkpoint.line_count() + 1
+      @findings.push(FileFinding { file: log.name, finding: :unreadable(line_number) })
+    }
+    :nothing => {}
+  }
+
+  @checkpoint.rewind()
+  true
 }
 
 // Returns the checkpoint to go on from after `PlaceLost`. It keeps the history, and starts at the
@@ -350,8 +395,18 @@ fn Checkpoint.is_matched_by(self, log: io.File) -> Bool {
   crc.crc32(0, tail) == @tail_checksum
 }
 
-// The newest file that has a complete line, with the end of one, and the bytes just before that.
+// The file that a scan is heading for, which is the newest that has a complete line. The older ones
+// may only be left because of that line. `line_end` is where one of its early lines ends, and
+// `tail` is the bytes just before that.
 data Goal { position: Size, line_end: Size, tail: List<u8> }
+
+// Fails if the goal's file has lost those lines, now that it has been scanned up to `reached`. That
+// happens if it's copied and emptied while the older files are scanned. The copy isn't in the list,
+// so its records would be missed.
+fn Goal.confirm(self, log: io.File, reached: Checkpoint) {
+  if reached.offset() == 0 { fail LogRewritten { name: log.name } }
+  confirm_tail(log, @line_end, @tail)
+}
 
 spec fn is_goal(parts: [Part], goal: Goal?) -> Bool {
   last = if goal is some(newest) { newest.position } else { 0 }
