@@ -41,11 +41,12 @@ fn open_if_present(path: Path, open: fn(Path) -> io.File fails io.Error) -> io.F
   open(path) catch io.Error { reason: :missing, .. } { none }
 }
 
-// Whether a name has gained, lost or changed its file since it was tried. This goes newest first
-// too.
+// Whether a name has gained, lost or changed its file since it was tried.
 fn has_moved(paths: [Path], opened: [io.File?], open: fn(Path) -> io.File fails io.Error) -> Bool {
   require opened.size == paths.size
 
+  // This goes newest first, the way that files move. Otherwise a new copy could be renamed from a
+  // name that's still to be checked to one that has been, and no other name would show a change.
   for at, path in reverse paths {
     is_unchanged = match open_if_present(path, open) {
       some(now) => opened[at] is some(file) and file.stat().is_same_file(now.stat())
@@ -67,17 +68,27 @@ pub fn reopen_rotated(
   take held: List<io.File>,
   reached: Checkpoint,
 ) -> List<io.File> fails io.Error | FilesKeptMoving uses files.read {
-  var earlier = by_identity(held), listed = by_identity(open_rotated(paths, open))
-  next_order(earlier.keys(), listed.keys(), reached.file).map(identity => {
-    listed.swap_remove(identity) else earlier.swap_remove(identity) else panic("each comes once")
-  })
+  earlier = distinct_logs(held)
+  opened = open_rotated(paths, open)
+  listed = distinct_logs(opened)
+  order = next_order(identities(earlier), identities(listed), reached.file)
+
+  // A file that's both held and listed is taken from the list. It may have been renamed, and its
+  // findings should have the name that it can be found under now.
+  var positions = Map.of(earlier, log => (log.identity, Int(log.given_at)))
+  for log in listed { positions[log.identity] = held.size + log.given_at }
+
+  held.append(opened)
+  pick(held, order.map(identity => positions.get(identity) else panic("each is held or listed")))
 }
 
-// A file that's given twice keeps its first position and name.
-fn by_identity(take files: List<io.File>) -> Map<FileIdentity, io.File> {
-  var distinct = Map<FileIdentity, io.File>()
-  for file in take files { _ = distinct.get_or_insert(identify(file), file) }
-  distinct
+fn identities(logs: [LogFile]) -> List<FileIdentity> { logs.map(log => log.identity) }
+
+// Returns the files at these positions, in that order, and closes the others.
+fn pick(take files: List<io.File>, positions: [Int]) -> List<io.File> {
+  var left = List<io.File?>()
+  for file in take files { left.push(file) }
+  positions.map(at => left[at].take() else panic("each comes once"))
 }
 
 // Joins the last batch's files with those that are listed now. All are oldest first.
@@ -114,6 +125,8 @@ fn next_order(
     }
   }
 
+  // A finished file is kept for as long as it's listed. Otherwise the next batch would take it for
+  // a new one, and could put it after the place, where it would be examined again.
   finished = held[..held.find_where(file => file == place) else 0]
   next = order.filter(file => listed.has(file) or not finished.has(file))
   prove next.filter(file => held.has(file)) == order

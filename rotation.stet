@@ -297,9 +297,10 @@ fn Checkpoint.rewind(edit self) {
   (@tail_checksum, @file) = (crc.crc32(0, []), none)
 }
 
-type LogFile { file: read io.File, identity: FileIdentity }
+// One of a log's distinct files, and its position in the list that it was given in.
+type LogFile { file: read io.File, identity: FileIdentity, given_at: Size }
 
-// A file that's given twice keeps its first position.
+// A file that's given twice counts once, with its first position and name.
 fn distinct_logs(files: [io.File]) -> List<LogFile> {
   claim if succeeds { result.is_empty() == files.is_empty() }
   claim if succeeds {
@@ -315,11 +316,11 @@ fn distinct_logs(files: [io.File]) -> List<LogFile> {
   }
 
   var logs = List<LogFile>(), seen = Set<FileIdentity>()
-  for file in files {
+  for given_at, file in files {
     invariant every log in logs { seen.has(log.identity) }
 
     identity = identify(file)
-    if seen.add(identity) { logs.push(LogFile { file, identity }) }
+    if seen.add(identity) { logs.push(LogFile { file, identity, given_at }) }
   }
 
   logs
