@@ -233,7 +233,7 @@ pub fn scan<E>(
     } by {
       if io.holds(log.name, contents) {
         lemmas.examining_is_scan(contents, bytes, before, progress, watched, accepts)
-        lemmas.scans_join(contents, origin, before, progress, reported, added, watched, accepts)
+        lemmas.stretches_join(contents, origin, before, progress, reported, added, watched, accepts)
       }
     }
 

@@ -1,10 +1,10 @@
 // Facts that the proofs of a scan need.
 
 import ./progress { Progress }
-import ./records { Watchlist }
+import ./records { Watchlist, meaning }
 import ./rules {
-  Event, complete_lines, current_after, due, due_for_line, has_absorbed, has_values,
-  is_end_of_complete_lines, is_scan, record_count, records_between, was_held,
+  Event, complete_lines, current_after, due, due_for_line, has_absorbed, has_values, is_borne_out,
+  is_end_of_complete_lines, is_scan, record_count, records_between, still_has, was_held,
 }
 
 pub proof fn lines_before_last_feed(bytes: [u8], end: Int) {
@@ -98,8 +98,8 @@ proof fn due_joins<E>(
   }
 }
 
-// A scan and the one that resumes it are together one correct scan.
-pub proof fn scans_join<E>(
+// Two stretches of a log that are scanned in turn, such as two reads, make one correct scan.
+pub proof fn stretches_join<E>(
   contents: [u8],
   start: Progress,
   middle: Progress,
@@ -168,4 +168,57 @@ pub proof fn counts_join(
   lines_join(bytes[..used], bytes[used..])
   lines_join(contents[start..middle], bytes[..used])
   prove complete_lines(bytes) == complete_lines(bytes[..used])
+}
+
+pub proof fn current_is_borne_out(
+  start: Progress,
+  lines: [List<u8>],
+  count: Int,
+  key: Text,
+  value: Text,
+  watched: Watchlist,
+) {
+  require start.is_new(), 0 <= count <= lines.size
+  decreases count
+  claim (current_after(start, lines[..count], watched, key) == value)
+    == still_has(lines, count, key, value, watched)
+
+  if count > 0 {
+    current_is_borne_out(start, lines, count - 1, key, value, watched)
+  }
+}
+
+pub proof fn line_is_borne_out(
+  start: Progress,
+  lines: [List<u8>],
+  at: Int,
+  watched: Watchlist,
+  accepts: fn(Str, Str) -> Bool,
+) {
+  require start.is_new(), 0 <= at < lines.size
+  claim every event in due_for_line(start, lines[..at], lines[at], watched, accepts) {
+    is_borne_out(event, lines, watched, accepts)
+  }
+
+  if meaning(lines[at], watched) is :change(key, value) {
+    current_is_borne_out(start, lines, at, key, value, watched)
+  }
+}
+
+pub proof fn stays_due(
+  start: Progress,
+  lines: [List<u8>],
+  at: Int,
+  event: Event,
+  watched: Watchlist,
+  accepts: fn(Str, Str) -> Bool,
+) {
+  require 0 <= at < lines.size
+  require due_for_line(start, lines[..at], lines[at], watched, accepts).has(event)
+  decreases lines.size
+  claim due(start, lines, watched, accepts).has(event)
+
+  if at < lines.size - 1 {
+    stays_due(start, lines[..lines.size - 1], at, event, watched, accepts)
+  }
 }

@@ -1,20 +1,27 @@
-// This file is only here for its proofs, and the package's users can't import it.
+// What the package promises its users, beyond the claims on its own functions. Each one's terms are
+// in rules.stet, rotation_rules.stet, records.stet or stamps.stet, and the facts that only its
+// proof needs are in the files of lemmas. The package's users can't import this file.
 
 import crc
 import io
 import json
 import ./keywatch { BatchSize, Checkpoint, Report, RotatedReport, Watchlist }
 import ./progress { Progress }
-import ./records { is_watchable, is_watched, meaning, name_in, without_lead, without_padding }
+import ./records {
+  has_indented_mark, is_gap, is_stamped, is_watchable, is_watched, meaning, name_in, without_lead,
+  without_padding,
+}
 import ./rotation_rules {
-  NamedEvent, Part, at_line, due_after, due_before, first_count, first_offset, in_file,
-  is_scan_across, lines_before, lines_in, torn_notice,
+  NamedEvent, Part, alerts_in, due_after, due_before, first_count, first_offset, is_scan_across,
+  lines_before, unnamed,
 }
 import ./rules {
-  Event, complete_lines, current_after, due, due_for_line, is_rejected, is_scan, tail_of,
+  Event, complete_lines, current_after, due, due_for_line, is_borne_out, is_scan, tail_of,
 }
-import ./stamp_lemmas { has_indented_mark, is_gap, is_stamped }
 import ./stamps { is_stamp }
+import ./lemmas
+import ./rotation_lemmas
+import ./stamp_lemmas
 
 pub data NoAnswer {}
 
@@ -57,7 +64,26 @@ pub fn scan_rotated_with_any_registry(
   )
 }
 
-// A scan stays correct when the log grows, so `lemmas.scans_join` covers any run of resumed scans.
+// A scan and the one that resumes it are together one correct scan.
+pub proof fn scans_join<E>(
+  contents: [u8],
+  start: Progress,
+  middle: Progress,
+  end: Progress,
+  first_events: [Event],
+  second_events: [Event],
+  watched: Watchlist,
+  accepts: fn(Str, Str) -> Bool fails E,
+) {
+  require is_scan(contents, start, middle, first_events, watched, accepts)
+  require is_scan(contents, middle, end, second_events, watched, accepts)
+  claim is_scan(contents, start, end, first_events + second_events, watched, accepts)
+
+  // `scan` needs the same fact about its reads, and can't import this file.
+  lemmas.stretches_join(contents, start, middle, end, first_events, second_events, watched, accepts)
+}
+
+// A scan stays correct when the log grows, so `scans_join` covers any run of resumed scans.
 pub proof fn appending_spoils_no_scan(
   contents: [u8],
   added: [u8],
@@ -219,70 +245,6 @@ pub proof fn zeros_hide_no_line(
   claim due(start, lines, watched, accepts).has(notice)
 }
 
-// Whether someone who is paged, and opens the log at that line, will find what they were told.
-spec fn is_borne_out(
-  event: Event,
-  lines: [List<u8>],
-  watched: Watchlist,
-  accepts: fn(Str, Str) -> Bool,
-) -> Bool {
-  match event {
-    :rejected(number, key, value) => watched.includes(key)
-      and has_record(lines, number, key, value, watched)
-      and is_rejected(key, value, accepts)
-    :repeated(number, key, value) => watched.includes(key)
-      and has_record(lines, number, key, value, watched)
-      and any earlier in 1..number { has_record(lines, earlier, key, value, watched) }
-      and not still_has(lines, number - 1, key, value, watched)
-    :unreadable(number) =>
-      1 <= number <= lines.size and meaning(lines[number - 1], watched) is :unreadable
-  }
-}
-
-spec fn has_record(
-  lines: [List<u8>],
-  number: Int,
-  key: Text,
-  value: Text,
-  watched: Watchlist,
-) -> Bool {
-  1 <= number <= lines.size and meaning(lines[number - 1], watched) == :change(key, value)
-}
-
-// Whether one of the first `count` lines gives the key this value, and no later one gives it any.
-spec fn still_has(
-  lines: [List<u8>],
-  count: Int,
-  key: Text,
-  value: Text,
-  watched: Watchlist,
-) -> Bool {
-  any number in 1..=count {
-    has_record(lines, number, key, value, watched)
-      and every line in lines[number..min(count, lines.size)] {
-        not (meaning(line, watched) is :change(changed, _) and changed == key)
-      }
-  }
-}
-
-proof fn current_is_borne_out(
-  start: Progress,
-  lines: [List<u8>],
-  count: Int,
-  key: Text,
-  value: Text,
-  watched: Watchlist,
-) {
-  require start.is_new(), 0 <= count <= lines.size
-  decreases count
-  claim (current_after(start, lines[..count], watched, key) == value)
-    == still_has(lines, count, key, value, watched)
-
-  if count > 0 {
-    current_is_borne_out(start, lines, count - 1, key, value, watched)
-  }
-}
-
 // Nobody is paged about a key that they don't watch, a record that isn't there, a value that their
 // registry accepts as if it were rejected, or a first use or a restatement as if it were a repeat.
 pub proof fn no_false_alarm(
@@ -300,24 +262,7 @@ pub proof fn no_false_alarm(
 
   if count > 0 {
     no_false_alarm(start, lines, count - 1, watched, accepts)
-    line_is_borne_out(start, lines, count - 1, watched, accepts)
-  }
-}
-
-proof fn line_is_borne_out(
-  start: Progress,
-  lines: [List<u8>],
-  at: Int,
-  watched: Watchlist,
-  accepts: fn(Str, Str) -> Bool,
-) {
-  require start.is_new(), 0 <= at < lines.size
-  claim every event in due_for_line(start, lines[..at], lines[at], watched, accepts) {
-    is_borne_out(event, lines, watched, accepts)
-  }
-
-  if meaning(lines[at], watched) is :change(key, value) {
-    current_is_borne_out(start, lines, at, key, value, watched)
+    lemmas.line_is_borne_out(start, lines, count - 1, watched, accepts)
   }
 }
 
@@ -337,36 +282,11 @@ pub proof fn no_missed_alarm(
   }
 
   if event is :repeated(_, key, value) {
-    current_is_borne_out(start, lines, at, key, value, watched)
+    lemmas.current_is_borne_out(start, lines, at, key, value, watched)
   }
 
-  stays_due(start, lines, at, event, watched, accepts)
+  lemmas.stays_due(start, lines, at, event, watched, accepts)
 }
-
-proof fn stays_due(
-  start: Progress,
-  lines: [List<u8>],
-  at: Int,
-  event: Event,
-  watched: Watchlist,
-  accepts: fn(Str, Str) -> Bool,
-) {
-  require 0 <= at < lines.size
-  require due_for_line(start, lines[..at], lines[at], watched, accepts).has(event)
-  decreases lines.size
-  claim due(start, lines, watched, accepts).has(event)
-
-  if at < lines.size - 1 {
-    stays_due(start, lines[..lines.size - 1], at, event, watched, accepts)
-  }
-}
-
-// The alerts among these events, without their line numbers.
-spec fn alerts_in(events: [Event]) -> [Event] {
-  events.filter(event => event is not :unreadable(_)).map(event => at_line(event, 0))
-}
-
-spec fn unnamed(events: [NamedEvent]) -> [Event] { events.map(named => named.event) }
 
 // Rotation loses no history: the alerts are those that one log of the same complete lines gives.
 pub proof fn rotation_changes_no_alert(
@@ -386,76 +306,11 @@ pub proof fn rotation_changes_no_alert(
   claim alerts_in(unnamed(events)) == alerts_in(due(start, earlier + lines, watched, accepts))
 
   count = first_count(start, last)
-  left_files_alert_as_one(parts, last, start, watched, accepts)
-  numbering_changes_no_alert(start, earlier, lines, count, watched, accepts)
-  alerts_add_up(
+  rotation_lemmas.left_files_alert_as_one(parts, last, start, watched, accepts)
+  rotation_lemmas.numbering_changes_no_alert(start, earlier, lines, count, watched, accepts)
+  rotation_lemmas.alerts_add_up(
     due_before(parts, last, start, watched, accepts),
     parts[last].name,
     due_after(start, earlier, lines, count, watched, accepts),
   )
-}
-
-proof fn alerts_add_up(before: [NamedEvent], file: Text, added: [Event]) {
-  claim alerts_in(unnamed(before + in_file(file, added)))
-    == alerts_in(unnamed(before)) + alerts_in(added)
-}
-
-proof fn renumbering_keeps_alerts(events: [Event], number: Int) {
-  decreases events.size
-  claim alerts_in(events.map(event => at_line(event, number))) == alerts_in(events)
-
-  if events.size > 0 { renumbering_keeps_alerts(events[..events.size - 1], number) }
-}
-
-proof fn numbering_changes_no_alert(
-  start: Progress,
-  earlier: [List<u8>],
-  lines: [List<u8>],
-  count: Int,
-  watched: Watchlist,
-  accepts: fn(Str, Str) -> Bool,
-) {
-  decreases lines.size
-  claim alerts_in(due(start, earlier + lines, watched, accepts))
-    == alerts_in(due(start, earlier, watched, accepts))
-      + alerts_in(due_after(start, earlier, lines, count, watched, accepts))
-
-  if lines.last() is some(last) {
-    others = lines[..lines.size - 1]
-    numbering_changes_no_alert(start, earlier, others, count, watched, accepts)
-    events = due_for_line(start, earlier + others, last, watched, accepts)
-    renumbering_keeps_alerts(events, count + lines.size)
-    prove due(start, earlier + lines, watched, accepts)
-      == due(start, earlier + others, watched, accepts) + events
-  }
-}
-
-proof fn left_files_alert_as_one(
-  parts: [Part],
-  at: Int,
-  start: Progress,
-  watched: Watchlist,
-  accepts: fn(Str, Str) -> Bool,
-) {
-  require 0 <= at <= parts.size
-  decreases at
-  claim alerts_in(unnamed(due_before(parts, at, start, watched, accepts)))
-    == alerts_in(due(start, lines_before(parts, at, start), watched, accepts))
-
-  if at > 0 {
-    left = at - 1
-    (earlier, lines) = (lines_before(parts, left, start), lines_in(parts, left, start))
-    count = first_count(start, left)
-    left_files_alert_as_one(parts, left, start, watched, accepts)
-    numbering_changes_no_alert(start, earlier, lines, count, watched, accepts)
-    alerts_add_up(
-      due_before(parts, left, start, watched, accepts),
-      parts[left].name,
-      due_after(start, earlier, lines, count, watched, accepts),
-    )
-
-    prove alerts_in(
-      unnamed(torn_notice(parts[left], first_offset(start, left), count + lines.size))
-    ).size == 0
-  }
 }

@@ -1,6 +1,6 @@
 // The log's format, and the choice of which keys matter.
 
-import ./stamps { gaps, stamp_end, stamp_size }
+import ./stamps { gaps, has_stamp, stamp_end, stamp_size }
 
 const byte_order_mark = "\u{feff}"
 
@@ -163,4 +163,19 @@ pub spec fn is_watchable(key: [u8]) -> Bool {
     and not key[0].is_space()
     and not key[key.size - 1].is_space()
     and not key.starts_with("\u{feff}")
+}
+
+// Whether a line that has this before its `=` loses a stamp.
+pub spec fn is_stamped(before: [u8], watched: Watchlist) -> Bool {
+  whole = without_padding(before)
+  not is_watched(whole, watched) and any size in 0..whole.size { has_stamp(whole, size) }
+}
+
+pub spec fn is_gap(text: [u8]) -> Bool {
+  text.size > 0 and every byte in text { byte is ' ' | '\t' }
+}
+
+// A byte-order mark only counts as one at the very start of a line.
+pub spec fn has_indented_mark(text: [u8]) -> Bool {
+  after_gap(text).size < text.size and after_gap(text).starts_with("\u{feff}")
 }

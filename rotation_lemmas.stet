@@ -3,8 +3,8 @@
 import ./progress { Progress }
 import ./records { Watchlist }
 import ./rotation_rules {
-  NamedEvent, Part, at_line, due_after, first_count, first_offset, has_reached, in_file,
-  is_scan_across, lines_before, lines_in, torn_notice,
+  NamedEvent, Part, alerts_in, at_line, due_after, due_before, first_count, first_offset,
+  has_reached, in_file, is_scan_across, lines_before, lines_in, torn_notice, unnamed,
 }
 import ./rules { Event, complete_lines, due, due_for_line, has_values, is_scan }
 import ./lemmas
@@ -110,4 +110,69 @@ pub proof fn leaving_reaches_next<E>(
 
   (contents, start) = (parts[at].contents, first_offset(from, at))
   lemmas.lines_join(contents[start..after.offset], contents[after.offset..])
+}
+
+pub proof fn alerts_add_up(before: [NamedEvent], file: Text, added: [Event]) {
+  claim alerts_in(unnamed(before + in_file(file, added)))
+    == alerts_in(unnamed(before)) + alerts_in(added)
+}
+
+proof fn renumbering_keeps_alerts(events: [Event], number: Int) {
+  decreases events.size
+  claim alerts_in(events.map(event => at_line(event, number))) == alerts_in(events)
+
+  if events.size > 0 { renumbering_keeps_alerts(events[..events.size - 1], number) }
+}
+
+pub proof fn numbering_changes_no_alert(
+  start: Progress,
+  earlier: [List<u8>],
+  lines: [List<u8>],
+  count: Int,
+  watched: Watchlist,
+  accepts: fn(Str, Str) -> Bool,
+) {
+  decreases lines.size
+  claim alerts_in(due(start, earlier + lines, watched, accepts))
+    == alerts_in(due(start, earlier, watched, accepts))
+      + alerts_in(due_after(start, earlier, lines, count, watched, accepts))
+
+  if lines.last() is some(last) {
+    others = lines[..lines.size - 1]
+    numbering_changes_no_alert(start, earlier, others, count, watched, accepts)
+    events = due_for_line(start, earlier + others, last, watched, accepts)
+    renumbering_keeps_alerts(events, count + lines.size)
+    prove due(start, earlier + lines, watched, accepts)
+      == due(start, earlier + others, watched, accepts) + events
+  }
+}
+
+pub proof fn left_files_alert_as_one(
+  parts: [Part],
+  at: Int,
+  start: Progress,
+  watched: Watchlist,
+  accepts: fn(Str, Str) -> Bool,
+) {
+  require 0 <= at <= parts.size
+  decreases at
+  claim alerts_in(unnamed(due_before(parts, at, start, watched, accepts)))
+    == alerts_in(due(start, lines_before(parts, at, start), watched, accepts))
+
+  if at > 0 {
+    left = at - 1
+    (earlier, lines) = (lines_before(parts, left, start), lines_in(parts, left, start))
+    count = first_count(start, left)
+    left_files_alert_as_one(parts, left, start, watched, accepts)
+    numbering_changes_no_alert(start, earlier, lines, count, watched, accepts)
+    alerts_add_up(
+      due_before(parts, left, start, watched, accepts),
+      parts[left].name,
+      due_after(start, earlier, lines, count, watched, accepts),
+    )
+
+    prove alerts_in(
+      unnamed(torn_notice(parts[left], first_offset(start, left), count + lines.size))
+    ).size == 0
+  }
 }

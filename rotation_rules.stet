@@ -136,3 +136,10 @@ pub spec fn is_caught_up(parts: [Part], last: Int, offset: Int) -> Bool {
     and not parts[last].contents[offset..].has('\n')
     and every newer in last + 1..parts.size { not parts[newer].contents.has('\n') }
 }
+
+// The alerts among these events, without their line numbers.
+pub spec fn alerts_in(events: [Event]) -> [Event] {
+  events.filter(event => event is not :unreadable(_)).map(event => at_line(event, 0))
+}
+
+pub spec fn unnamed(events: [NamedEvent]) -> [Event] { events.map(named => named.event) }

@@ -171,3 +171,50 @@ pub spec fn tail_of(contents: [u8], offset: Int) -> [u8] {
 pub spec fn has_tail(contents: [u8], offset: Int, checksum: u32) -> Bool {
   0 <= offset <= contents.size and crc.crc32_of(0, tail_of(contents, offset)) == checksum
 }
+
+// Whether someone who is paged, and opens the log at that line, will find what they were told.
+// This is a check on `due`, so it mustn't be written in terms of that.
+pub spec fn is_borne_out(
+  event: Event,
+  lines: [List<u8>],
+  watched: Watchlist,
+  accepts: fn(Str, Str) -> Bool,
+) -> Bool {
+  match event {
+    :rejected(number, key, value) => watched.includes(key)
+      and has_record(lines, number, key, value, watched)
+      and is_rejected(key, value, accepts)
+    :repeated(number, key, value) => watched.includes(key)
+      and has_record(lines, number, key, value, watched)
+      and any earlier in 1..number { has_record(lines, earlier, key, value, watched) }
+      and not still_has(lines, number - 1, key, value, watched)
+    :unreadable(number) =>
+      1 <= number <= lines.size and meaning(lines[number - 1], watched) is :unreadable
+  }
+}
+
+spec fn has_record(
+  lines: [List<u8>],
+  number: Int,
+  key: Text,
+  value: Text,
+  watched: Watchlist,
+) -> Bool {
+  1 <= number <= lines.size and meaning(lines[number - 1], watched) == :change(key, value)
+}
+
+// Whether one of the first `count` lines gives the key this value, and no later one gives it any.
+pub spec fn still_has(
+  lines: [List<u8>],
+  count: Int,
+  key: Text,
+  value: Text,
+  watched: Watchlist,
+) -> Bool {
+  any number in 1..=count {
+    has_record(lines, number, key, value, watched)
+      and every line in lines[number..min(count, lines.size)] {
+        not (meaning(line, watched) is :change(changed, _) and changed == key)
+      }
+  }
+}

@@ -1,8 +1,8 @@
 // Facts that the proofs about stamps and other prefixes need.
 
 import ./records {
-  Watchlist, after_gap, is_watchable, is_watched, name_in, without_lead, without_padding,
-  without_trail,
+  Watchlist, after_gap, has_indented_mark, is_gap, is_stamped, is_watchable, is_watched, name_in,
+  without_lead, without_padding, without_trail,
 }
 import ./stamps { has_stamp, is_stamp, stamp_end }
 
@@ -31,10 +31,6 @@ pub proof fn name_keeps_word(before: [u8], key: [u8], watched: Watchlist) {
   }
 }
 
-pub spec fn is_gap(text: [u8]) -> Bool {
-  text.size > 0 and every byte in text { byte is ' ' | '\t' }
-}
-
 pub proof fn stamp_is_plain(stamp: [u8]) {
   require is_stamp(stamp)
   claim stamp.size > 0 and stamp[0] is '0'..='9' | '['
@@ -57,11 +53,6 @@ proof fn stamp_is_unique(text: [u8], size: Int, other: Int) {
   claim size == other
 }
 
-// A byte-order mark only counts as one at the very start of a line.
-pub spec fn has_indented_mark(text: [u8]) -> Bool {
-  after_gap(text).size < text.size and after_gap(text).starts_with("\u{feff}")
-}
-
 proof fn gap_is_dropped(gap: [u8], text: [u8]) {
   require is_gap(gap), not has_indented_mark(text)
   claim without_lead(after_gap(gap + text)) == without_lead(text)
@@ -80,12 +71,6 @@ pub proof fn padding_is_dropped(lead: [u8], key: [u8], space: [u8]) {
 proof fn trail_goes_first(text: [u8]) {
   claim without_padding(without_trail(text)) == without_padding(text)
   claim has_indented_mark(without_trail(text)) == has_indented_mark(text)
-}
-
-// Whether a line that has this before its `=` loses a stamp.
-pub spec fn is_stamped(before: [u8], watched: Watchlist) -> Bool {
-  whole = without_padding(before)
-  not is_watched(whole, watched) and any size in 0..whole.size { has_stamp(whole, size) }
 }
 
 pub proof fn stamp_changes_no_name(
