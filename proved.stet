@@ -8,8 +8,8 @@ import json
 import ./keywatch { BatchSize, Checkpoint, Report, RotatedReport, Watchlist }
 import ./progress { Progress }
 import ./records {
-  has_indented_mark, is_gap, is_stamped, is_watchable, is_watched, meaning, name_in, without_lead,
-  without_padding,
+  has_indented_mark, is_gap, is_stamped, is_watchable, is_watched, key_meant_by, meaning,
+  without_lead, without_padding,
 }
 import ./rotation_rules {
   NamedEvent, Part, alerts_in, due_after, due_before, first_count, first_offset, is_scan_across,
@@ -148,7 +148,7 @@ pub proof fn padding_changes_no_record(
   stamp_lemmas.lead_is_plain(lead)
   prove (padded + ['='] + value).cut('=') == (padded, some(value))
   stamp_lemmas.padding_is_dropped(lead, key, space)
-  prove name_in(padded, watched) == name_in(key, watched)
+  prove key_meant_by(padded, watched) == key_meant_by(key, watched)
 }
 
 // A timestamp or a word in front of a watched key never makes its record vanish without a word.
@@ -167,41 +167,41 @@ pub proof fn prefix_hides_no_record(
   before = prefix + [gap] + key.bytes
   prove (before + ['='] + value).cut('=') == (before, some(value))
 
-  // The key is either the whole name or its last word.
-  stamp_lemmas.name_keeps_word(before, key.bytes, watched)
-  name = name_in(before, watched)
-  at = name.size - key.size - 1
-  prove at >= -1 and name[at + 1..] == key.bytes
-  prove at == -1 or name[at] is ' ' | '\t'
+  // The watched key is either all of the line's key, or its last word.
+  stamp_lemmas.key_keeps_word(before, key.bytes, watched)
+  line_key = key_meant_by(before, watched)
+  at = line_key.size - key.size - 1
+  prove at >= -1 and line_key[at + 1..] == key.bytes
+  prove at == -1 or line_key[at] is ' ' | '\t'
 }
 
 // Putting a stamp in front of an unstamped record doesn't change what it means, unless the stamp
 // and the key together are a watched key. `lead` is any byte-order mark and space before the stamp,
-// and `key` has the record's own padding.
+// and `before` is what the record has before its `=`, which is its key with any padding.
 pub proof fn stamp_changes_no_record(
   lead: [u8],
   stamp: [u8],
   gap: [u8],
-  key: [u8],
+  before: [u8],
   value: [u8],
   watched: Watchlist,
 ) {
-  spec record = key + ['='] + value
+  spec record = before + ['='] + value
 
   require without_lead(lead).size == 0, is_stamp(stamp), is_gap(gap)
-  require not key.has('='), without_lead(key).size > 0, not is_stamped(key, watched)
-  require not is_watched(without_padding(stamp + gap + key), watched)
+  require not before.has('='), without_lead(before).size > 0, not is_stamped(before, watched)
+  require not is_watched(without_padding(stamp + gap + before), watched)
 
   // Space before a byte-order mark couldn't be told from the space after the stamp.
-  require not has_indented_mark(key)
+  require not has_indented_mark(before)
 
   claim meaning(lead + stamp + gap + record, watched) == meaning(record, watched)
 
   stamp_lemmas.lead_is_plain(lead)
   stamp_lemmas.stamp_is_plain(stamp)
   front = lead + stamp + gap
-  prove (front + record).cut('=') == (front + key, some(value))
-  stamp_lemmas.stamp_changes_no_name(lead, stamp, gap, key, watched)
+  prove (front + record).cut('=') == (front + before, some(value))
+  stamp_lemmas.stamp_changes_no_key(lead, stamp, gap, before, watched)
 }
 
 // Findings depend only on what the lines mean, so a stamp changes none, then or on a later line.

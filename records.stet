@@ -77,7 +77,7 @@ fn unwatched_line(key: [u8], watched: Watchlist) -> Line {
 
 // The key in what a line has before its `=`. A stamp has no `=`, so all of it is in that part.
 inline fn key_in(before: [u8], watched: Watchlist) -> [u8] {
-  claim result == name_in(before, watched)
+  claim result == key_meant_by(before, watched)
 
   // With its padding gone, a stamp that has nothing after it isn't one, and so is the key.
   whole = unpadded(before)
@@ -105,11 +105,11 @@ pub spec fn meaning(line: [u8], watched: Watchlist) -> Meaning {
 
   (before, after) = line.cut('=')
   rest = after else return if without_lead(before).size == 0 { :ignored } else { :unreadable }
-  name = name_in(before, watched)
-  if name.size == 0 { return :unreadable }
+  key_bytes = key_meant_by(before, watched)
+  if key_bytes.size == 0 { return :unreadable }
 
-  unwatched: Meaning = if ends_in_watched_key(name, watched) { :unreadable } else { :ignored }
-  key = name.utf8() else return unwatched
+  unwatched: Meaning = if ends_in_watched_key(key_bytes, watched) { :unreadable } else { :ignored }
+  key = key_bytes.utf8() else return unwatched
   if not watched.keys.has(key) { return unwatched }
   value = rest.utf8() else return :unreadable
   :change(key, value.trim())
@@ -131,9 +131,9 @@ pub spec fn is_watched(text: [u8], watched: Watchlist) -> Bool {
   text.utf8() is some(key) and watched.includes(key)
 }
 
-// What a line has before its `=`, without its padding. Unless that's a watched key, it also loses
-// its first stamp, if there's more after that.
-pub spec fn name_in(before: [u8], watched: Watchlist) -> [u8] {
+// The key that `key_in` has to find. It's what a line has before its `=`, without its padding.
+// Unless that's a watched key, it also loses its first stamp, if there's more after that.
+pub spec fn key_meant_by(before: [u8], watched: Watchlist) -> [u8] {
   whole = without_padding(before)
   if not is_watched(whole, watched) and stamp_end(whole, whole.size) is some(end) {
     without_padding(after_gap(whole[end..]))
@@ -142,11 +142,11 @@ pub spec fn name_in(before: [u8], watched: Watchlist) -> [u8] {
   }
 }
 
-// Whether the part of `name` after its last space or tab is a watched key.
-spec fn ends_in_watched_key(name: [u8], watched: Watchlist) -> Bool {
-  any at in 0..name.size {
-    name[at] is ' ' | '\t'
-      and name[at + 1..].utf8() is some(word)
+// Whether the part of `key` after its last space or tab is a watched key.
+spec fn ends_in_watched_key(key: [u8], watched: Watchlist) -> Bool {
+  any at in 0..key.size {
+    key[at] is ' ' | '\t'
+      and key[at + 1..].utf8() is some(word)
       and not word.has(' ')
       and not word.has('\t')
       and watched.includes(word)

@@ -1,33 +1,33 @@
 // Facts that the proofs about stamps and other prefixes need.
 
 import ./records {
-  Watchlist, after_gap, has_indented_mark, is_gap, is_stamped, is_watchable, is_watched, name_in,
-  without_lead, without_padding, without_trail,
+  Watchlist, after_gap, has_indented_mark, is_gap, is_stamped, is_watchable, is_watched,
+  key_meant_by, without_lead, without_padding, without_trail,
 }
 import ./stamps { has_stamp, is_stamp, stamp_end }
 
-// Whether the key is all of the text, or ends it after a space or a tab.
-pub spec fn ends_in_word(text: [u8], key: [u8]) -> Bool {
-  at = text.size - key.size
-  at >= 0 and text[at..] == key and (at == 0 or text[at - 1] is ' ' | '\t')
+// Whether the word is all of the text, or ends it after a space or a tab.
+pub spec fn ends_in_word(text: [u8], word: [u8]) -> Bool {
+  at = text.size - word.size
+  at >= 0 and text[at..] == word and (at == 0 or text[at - 1] is ' ' | '\t')
 }
 
-proof fn lead_leaves_word(text: [u8], key: [u8]) {
-  require is_watchable(key), ends_in_word(text, key)
-  claim ends_in_word(without_lead(text), key)
+proof fn lead_leaves_word(text: [u8], word: [u8]) {
+  require is_watchable(word), ends_in_word(text, word)
+  claim ends_in_word(without_lead(text), word)
 }
 
 // Dropping the padding and a stamp takes nothing from the last word.
-pub proof fn name_keeps_word(before: [u8], key: [u8], watched: Watchlist) {
-  require is_watchable(key), not key.has(' '), not key.has('\t'), ends_in_word(before, key)
-  claim ends_in_word(name_in(before, watched), key)
+pub proof fn key_keeps_word(before: [u8], word: [u8], watched: Watchlist) {
+  require is_watchable(word), not word.has(' '), not word.has('\t'), ends_in_word(before, word)
+  claim ends_in_word(key_meant_by(before, watched), word)
 
   text = without_padding(before)
-  prove ends_in_word(text, key)
+  prove ends_in_word(text, word)
   if stamp_end(text, text.size) is some(end) {
-    prove end < text.size - key.size
-    prove ends_in_word(text[end..], key)
-    lead_leaves_word(after_gap(text[end..]), key)
+    prove end < text.size - word.size
+    prove ends_in_word(text[end..], word)
+    lead_leaves_word(after_gap(text[end..]), word)
   }
 }
 
@@ -73,7 +73,7 @@ proof fn trail_goes_first(text: [u8]) {
   claim has_indented_mark(without_trail(text)) == has_indented_mark(text)
 }
 
-pub proof fn stamp_changes_no_name(
+pub proof fn stamp_changes_no_key(
   lead: [u8],
   stamp: [u8],
   gap: [u8],
@@ -85,7 +85,7 @@ pub proof fn stamp_changes_no_name(
     not is_stamped(before, watched),
     not has_indented_mark(before)
   require not is_watched(without_padding(stamp + gap + before), watched)
-  claim name_in(lead + stamp + gap + before, watched) == name_in(before, watched)
+  claim key_meant_by(lead + stamp + gap + before, watched) == key_meant_by(before, watched)
 
   text = stamp + gap + before
   lead_is_dropped(lead, text)
@@ -98,5 +98,5 @@ pub proof fn stamp_changes_no_name(
   if stamp_end(whole, whole.size) is some(end) { stamp_is_unique(whole, stamp.size, end) }
   trail_goes_first(before)
   gap_is_dropped(gap, rest)
-  prove name_in(before, watched) == without_padding(before)
+  prove key_meant_by(before, watched) == without_padding(before)
 }
