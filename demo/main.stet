@@ -20,7 +20,9 @@ Options is cli.Cli {
 }
 
 const watched = Watchlist(["tls", "mode", "workers"]) catch _ { panic("these are valid keys") }
-const usual_batch_size = 100_000
+
+// A backlog is delivered in batches of about this size, so that it needn't all fit in memory.
+const findings_per_batch = 100_000
 
 // The registry.
 pub fn is_expected(key: Str, value: Str) -> Bool {
@@ -38,32 +40,38 @@ DamagedCheckpoint is Shown {
   fn text(self) -> Text { "the checkpoint in {@name} is damaged: {@cause}" }
 }
 
-fn load_checkpoint(path: Path) -> Checkpoint {
-  saved = io.read(path) catch io.Error { reason: :missing, .. } { return Checkpoint() }
+// The file that keeps the checkpoint between runs. A run holds its lock throughout, since runs that
+// overlapped would start from the same checkpoint, and both raise its alerts.
+type CheckpointFile { path: Path, lock: io.Lock }
+
+fn CheckpointFile.new(path: Path) -> CheckpointFile {
+  CheckpointFile { path, lock: io.lock("{path}.lock") }
+}
+
+fn CheckpointFile.load(self) -> Checkpoint {
+  saved = io.read(@path) catch io.Error { reason: :missing, .. } { return Checkpoint() }
   json.decode_saved<Checkpoint>(saved) catch cause {
-    fail DamagedCheckpoint { name: path.display(), cause }
+    fail DamagedCheckpoint { name: @path.display(), cause }
   }
 }
 
 // The findings go out first, so a crash here can repeat an alert, but can't lose one.
-fn deliver<T: Shown>(findings: [T], reached: Checkpoint, path: Path) {
+fn deliver<T: Shown>(findings: [T], reached: Checkpoint, checkpoint: CheckpointFile) {
   io.write_stdout(findings.map(finding => "{finding}\n").join(""))
-  io.save_private(path, json.encode(reached))
+  io.save_private(checkpoint.path, json.encode(reached))
 }
 
-fn check_log(log: Path, checkpoint: Path) {
+// Checks a log that isn't rotated.
+fn check_log(log: Path, checkpoint: CheckpointFile, batch_size: BatchSize) {
   // It doesn't stop while there's a backlog.
   claim if succeeds {
     last keywatch.scan returned report and not report.stopped_early
   }
 
-  // Runs that overlapped would start from the same checkpoint, and both raise its alerts.
-  _lock = io.lock("{checkpoint}.lock")
-
   file = io.open(log)
-  var from = load_checkpoint(checkpoint)
+  var from = checkpoint.load()
   loop {
-    report = keywatch.scan(file, from, watched, is_expected, usual_batch_size)
+    report = keywatch.scan(file, from, watched, is_expected, batch_size)
     deliver(report.findings, report.checkpoint, checkpoint)
     if not report.stopped_early { return }
     from = report.checkpoint
@@ -76,33 +84,36 @@ fn rotated_paths(log: Path, count: Size) -> List<Path> {
   List.filled_by(count, at => system.any_path("{log.display()}.{count - at}")) + [log]
 }
 
+// What to do if none of the log's files fits the checkpoint.
+type OnLostPlace = give_up | accept_gap
+
+// Checks a log whose files have these names, oldest first.
 fn check_rotated_log(
-  log: Path,
-  count: Size,
-  accepts_gap: Bool,
-  checkpoint: Path,
-  batch_size: BatchSize = usual_batch_size,
+  paths: [Path],
+  on_lost_place: OnLostPlace,
+  checkpoint: CheckpointFile,
+  batch_size: BatchSize,
 ) {
+  // It doesn't stop while there's a backlog.
   claim if succeeds {
     last keywatch.scan_rotated returned report and not report.stopped_early
   }
 
-  claim before Checkpoint.accept_gap(_) { accepts_gap }
+  // It only goes on past records that may have been missed if it's asked to.
+  claim before Checkpoint.accept_gap(_) { on_lost_place is :accept_gap }
 
-  _lock = io.lock("{checkpoint}.lock")
-
-  var from = load_checkpoint(checkpoint)
-  paths = rotated_paths(log, count)
+  // Loading may be slow, so it comes first. A copy that's made once the files are open is missed.
+  var from = checkpoint.load()
   var files = keywatch.open_rotated(paths, io.open)
   loop {
     report = keywatch.scan_rotated(
       files, from, watched, is_expected, batch_size,
     ) catch PlaceLost(lost) {
-      if not accepts_gap { fail lost }
+      if on_lost_place is :give_up { fail lost }
       io.write_stdout("records may have been missed\n")
 
       // Loading it again saves copying the whole history for every batch.
-      from = load_checkpoint(checkpoint).accept_gap()
+      from = checkpoint.load().accept_gap()
       continue
     }
 
@@ -115,10 +126,14 @@ fn check_rotated_log(
 
 fn main() -> u8 {
   options = cli.read<Options>("demo") catch e { return cli.report(e) }
-  (log, checkpoint) = (options.log.path(), options.checkpoint.path())
+  log = options.log.path()
+  checkpoint = CheckpointFile(options.checkpoint.path())
   match options.rotated {
-    some(count) => check_rotated_log(log, count, options.accept_gap, checkpoint)
-    none => check_log(log, checkpoint)
+    some(count) => {
+      on_lost_place: OnLostPlace = if options.accept_gap { :accept_gap } else { :give_up }
+      check_rotated_log(rotated_paths(log, count), on_lost_place, checkpoint, findings_per_batch)
+    }
+    none => check_log(log, checkpoint, findings_per_batch)
   }
 
   0

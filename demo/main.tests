@@ -48,7 +48,14 @@ BusyDisk is Disk {
   forward sync_parent, unlink, keep_open, free_space, close, real_path
 }
 
-fn run(rotated: Size) { check_rotated_log("log", rotated, false, "checkpoint") }
+fn run(
+  rotated: Size,
+  on_lost_place: OnLostPlace = :give_up,
+  batch_size: BatchSize = findings_per_batch,
+) {
+  paths = rotated_paths("log", rotated)
+  check_rotated_log(paths, on_lost_place, CheckpointFile("checkpoint"), batch_size)
+}
 
 fn run_beside_writer(rotated: Size) {
   with Disk = BusyDisk {} { run(rotated) }
@@ -239,7 +246,7 @@ test "a run finishes its files and the newer ones, however they're rotated betwe
   older_files: FileSizes,
   waits: Waits,
   are_alike: Bool,
-  accepts_gap: Bool,
+  on_lost_place: OnLostPlace,
 ) {
   var log = PaddedLog { are_alike }
   for record_count in older_files {
@@ -250,9 +257,7 @@ test "a run finishes its files and the newer ones, however they're rotated betwe
   log.add(3)
   rotated = older_files.size
   var pager = SlowPager { log, rotated, waits }
-  with Stdout = edit pager {
-    check_rotated_log("log", rotated, accepts_gap, "checkpoint", batch_size: 1)
-  }
+  with Stdout = edit pager { run(rotated, on_lost_place, batch_size: 1) }
 
   expect alerts().size >= pager.due
   run(rotated: pager.log.oldest)
