@@ -69,10 +69,10 @@ A record may have a *stamp* in front of it. There's nothing to switch on, one lo
 `scan_rotated` takes the log's files, oldest first, and treats them as one log, so history and current values carry over. Either kind of scan resumes from the other's checkpoint. In the program above, change the scan:
 
 ```stet
+  // Loading may be slow, so it comes first. A copy that's made once the files are open is missed.
+  from = load_checkpoint()
   paths: List<Path> = ["settings.log.2", "settings.log.1", "settings.log"]
-  report = keywatch.scan_rotated(
-    keywatch.open_rotated(paths, io.open), load_checkpoint(), watched, is_expected,
-  )
+  report = keywatch.scan_rotated(keywatch.open_rotated(paths, io.open), from, watched, is_expected)
 ```
 
 - `open_rotated` opens the files that had those names at one moment, and skips the names that had none. If you open them one by one yourself, a rotation meanwhile can put them out of order.

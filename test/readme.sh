@@ -24,3 +24,25 @@ echo tls=1.1 > settings.log
 ./program > out
 printf '%s\n' 'settings.log.2 line 1: tls = "1.0" was rejected' \
   'settings.log line 1: tls = "1.1" was rejected' | diff - out
+
+echo "It loses nothing to a copy and truncate during a slow load."
+mv settings.log settings.log.1
+echo mode=a > settings.log
+./program > out
+mv settings.log.1 settings.log.2
+mv settings.log settings.log.1
+echo tls=1.0 > settings.log
+
+# The checkpoint comes through a pipe, so the load waits until the log has been rotated.
+mv checkpoint.json saved
+mkfifo checkpoint.json
+timeout 60 sh -c '
+  exec > checkpoint.json
+  mv settings.log.1 settings.log.2; cp settings.log settings.log.1; : > settings.log
+  rm checkpoint.json
+  cat saved
+' &
+./program > out
+wait $!
+printf '%s\n' 'settings.log.1 line 1: tls = "1.0" was rejected' \
+  'settings.log.1 line 1: tls = "1.0" was repeated' | diff - out
