@@ -4,7 +4,7 @@ import io
 import json
 import keywatch { Alert, Checkpoint, Finding, Report, Watchlist }
 import system { FakeDisk, OpenFile }
-import /demo/main as demo
+import ../demo/main as demo
 
 with Fs, Disk, FileInfo, FileControl = FakeDisk.new()
 
