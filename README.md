@@ -1,12 +1,21 @@
 # keywatch
 
-A Stet package that scans an append-only log of settings. It alerts when a watched key takes a value that your registry rejects, or goes back to one that it held before. Each scan resumes from the last one's checkpoint, so it suits a timer. It can follow a log across rotations.
+keywatch is a Stet package that watches an append-only log of settings, such as `tls=1.3`. It alerts you when a key takes a value that it shouldn't, or goes back to an old one, which often means that someone has restored a stale configuration.
 
-## Using it
+You give it the keys to watch and a *registry*, which is your own function that says whether a value is acceptable. A scan returns its *findings*, which you pass on to your pager, and a *checkpoint*, which you save. The next scan resumes from that checkpoint, so you can run it on a timer, and each record is examined once.
 
-    stet add PATH/TO/keywatch ops/keywatch
+## Your first scan
 
-Below the package's entry in your package.stet, write `may use files.read`. It reads only the files that you pass it. If your program has a `limits` block, list the files below there too.
+Make a project and add the package. The last line lets the package read the files that you pass it, which is all that it does with your disk.
+
+```sh
+stet new monitor tool empty
+cd monitor
+stet add PATH/TO/keywatch ops/keywatch
+echo '  may use files.read' >> package.stet
+```
+
+Save this program as src/main.stet.
 
 ```stet
 import io
@@ -32,19 +41,115 @@ fn main() {
 }
 ```
 
-- The log is UTF-8, with one `key=value` record on each line, which may have a timestamp in front (see below). A record is complete once its line feed is written.
-- **CR alone ends no line.** A log with such line ends is one half-written record, and gives no finding.
-- **A torn record hides the next one, if that's joined straight to it.** `color=re` and then `tls=1.0` make `color=retls=1.0`, which is one record of `color`, and nothing is said about `tls`. So a writer has to end or take back a torn record before it goes on.
-- A finding is an `:alert(alert)` or an `:unreadable(line_number)`. An `Alert` has `line_number`, `key`, `value` and a `reason`, which is `:rejected` or `:repeated`.
-- Restating a key's current value isn't a repeat, though a rejected value alerts every time. The current value isn't known in a checkpoint that an earlier version saved, or once a scan has passed any line without watching the key, even a blank or unreadable one. Until the key's next record, any value that it has held is then a repeat.
-- A line that's neither blank nor a record is unreadable. So is any line with a zero byte, and so are `1767780000 tls=1.0` and `export tls=1.0` where `tls` is watched. No rule can tell those from keys with spaces in them, so `max workers=3` is unreadable too where only `workers` is watched. Watch `max workers` as well, and it's a record of that key.
-- Only the part of a key after its last space or tab is tried in that way. So `[10:00]tls=1.0` and `at=10:00 tls=1.0` give no finding, and nor does `export max workers=3` where only `max workers` is watched.
-- A scan fails with `LogRewritten` if what it had examined was cut or replaced, before the scan or during it, with `io.Error` if it can't be read, or with your registry's own failure. Your checkpoint is then as it was.
-- `scan` doesn't follow a rotation. For that, use `scan_rotated`, below.
-- For a long backlog, pass `batch_size: 100_000`, and scan again while `report.stopped_early`. Otherwise all the findings are in memory at once.
-- A checkpoint holds each distinct value of each watched key, so it grows with those, and so does the time to save it after each batch.
-- A checkpoint that this version saves is refused by earlier versions, which don't know its `file` field.
-- A line is held in memory whole, even if its key isn't watched, and so is a run of zero bytes.
+Build it. The first command adds the files that the program uses to the limits in package.stet.
+
+```sh
+stet needs src/main.stet --fix
+stet build src/main.stet -o monitor
+```
+
+Each run reports only what's new. Here the first finds a value that the registry rejects, the second finds one that `tls` has held before, and the third finds nothing.
+
+```console
+$ printf 'tls=1.3\ncolor=red\ntls=1.0\n' > settings.log
+$ ./monitor
+line 3: tls = "1.0" was rejected
+$ echo tls=1.3 >> settings.log
+$ ./monitor
+line 4: tls = "1.3" was repeated
+$ ./monitor
+```
+
+## Everyday use
+
+**The log** is UTF-8, with one `key=value` record on each line. A record may have a [timestamp](#timestamps) in front. It's complete once its line feed is written, and until then it's left for a later scan.
+
+**A finding** is an `:alert(alert)` or an `:unreadable(line_number)`. An `Alert` has a `line_number`, a `key`, a `value` and a `reason`, which is `:rejected` or `:repeated`. Restating a key's current value isn't a repeat, though a rejected value alerts every time. A line that's neither blank nor a record is reported as unreadable, since it may hide a change to a key that you watch.
+
+**A scan that fails** delivers nothing and leaves your checkpoint as it was, so you can try again. It fails with `LogRewritten` if what it had examined was cut or replaced, before the scan or during it. It fails with `io.Error` if the log can't be read, and with your registry's own failure if that fails.
+
+**A long backlog** is best scanned in batches, since a scan holds all its findings in memory. Pass `batch_size: 100_000`, and scan again while `report.stopped_early` is true, as [the demo](#the-demo) does.
+
+## Following a log across rotations
+
+`scan` reads one file, and doesn't follow a rotation. `scan_rotated` takes the log's files, oldest first, and treats them as one log, so history and current values carry over. Either kind of scan resumes from the other's checkpoint. In the program above, replace the line that calls `keywatch.scan` with these.
+
+```stet
+  // Loading may be slow, so it comes first. A copy that's made once the files are open is missed.
+  from = load_checkpoint()
+  paths: List<Path> = ["settings.log.2", "settings.log.1", "settings.log"]
+  report = keywatch.scan_rotated(keywatch.open_rotated(paths, io.open), from, watched, is_expected)
+```
+
+Build it again.
+
+```sh
+stet needs src/main.stet --fix
+stet build src/main.stet -o monitor
+```
+
+It now finishes the old file before it starts on the new one, and each finding names its file.
+
+```console
+$ echo tls=1.1 >> settings.log
+$ mv settings.log settings.log.1
+$ echo tls=1.3 > settings.log
+$ ./monitor
+settings.log.1 line 5: tls = "1.1" was rejected
+settings.log line 1: tls = "1.3" was repeated
+```
+
+Always get the files from `open_rotated`. It opens those that had the names at one moment, and skips the names that had none. If you open them one by one yourself, a rotation meanwhile can put them out of order.
+
+Each finding is a `FileFinding`, which has the `finding` and the name of its `file` as you opened it. Lines are numbered from 1 in each file, and a checkpoint's offset and line count are those of its own file.
+
+A batch counts findings across files. Between batches, call `files = keywatch.reopen_rotated(paths, io.open, files, report.checkpoint)`. It adds the files that a rotation has made since, and keeps the unfinished ones open, under their old names, even if they've left the list.
+
+Rotation has [limits](#limits-on-rotation), and some of them lose alerts, so compare them with how your log is rotated.
+
+### Where a scan resumes
+
+A checkpoint that has passed no line starts at the oldest file. Any other resumes in the file that it stopped in, under any name, if that still *fits*, which means that it has the same last 4 KB before the offset. Failing that, as after a copy and truncate, it resumes in the only file that fits. The files before that *place* aren't examined.
+
+- If several fit, the scan fails with `PlaceAmbiguous`, which has their `names`. Leave out the wrong ones.
+- If none fits, it fails with `PlaceLost`. To go on, though records may have been missed, scan from `checkpoint.accept_gap()`. That has passed no line, keeps all the history, and knows no current value.
+- An empty list fails with `NoFiles`. A file that's given twice, under any names, counts once, with its first position and name.
+
+A file is left only once a newer one has a complete line. Any bytes after its last line feed are then reported once, as an unreadable line, and are never joined to the next file. A failure in any file fails the whole scan.
+
+## The demo
+
+demo/main.stet is a whole program for a timer, with batches, which you can copy. It watches `tls`, `mode` and `workers`. Build it in a new folder.
+
+```sh
+mkdir ../try
+cd ../try
+stet build PATH/TO/keywatch/demo/main.stet -o demo
+```
+
+It takes the log, and the file to keep its checkpoint in. Here the third line is half-written at first, so it waits for the second run.
+
+```console
+$ printf 'tls=1.3\ntls=1.0\ntls=1.' > log
+$ ./demo log checkpoint
+line 2: tls = "1.0" was rejected
+$ printf '3\n' >> log
+$ ./demo log checkpoint
+line 3: tls = "1.3" was repeated
+```
+
+With `--rotated N`, it follows `LOG.N` down to `LOG.1`, and then `LOG`. It skips those that don't exist, and fails if none does when it starts. If the log is rotated between its batches, it finishes the files that it began with, and then the newer ones that have those names. With `--accept-gap` as well, a lost place makes it print `records may have been missed`, accept the gap and go on.
+
+```console
+$ mv log log.1
+$ printf 'tls=1.2\ntls=1.3\n' > log
+$ ./demo log checkpoint --rotated 3
+log line 2: tls = "1.3" was repeated
+```
+
+It counts an alert as delivered once it's printed, so a pager that fails at the other end of a pipe loses it. Where that matters, call your pager before you save the checkpoint.
+
+It scanned 50 million records (1.4 GB, one in a hundred watched) in 1.5 s and 35 MB, and as many in four rotated files in about the same. With stamps (2.4 GB), they take about twice as long.
 
 ## Timestamps
 
@@ -61,70 +166,59 @@ A record may have a *stamp* in front of it. There's nothing to switch on, one lo
 - The stamp is no part of the key or the value, and findings don't show it.
 - A key may look like a stamp, or start with one. If all that a line has before its `=`, without its padding, is a watched key, no stamp is dropped. So `02:00 backup=on` is a record of `02:00 backup` where that's watched, even if `backup` is too, and so is `03:00 02:00 backup=on`.
 - A stamp with nothing but space between it and the `=` is the key, watched or not, as in `10.0.0.1:80 = up`.
-- Any other prefix counts as part of the key, as described above. That includes `1767780000`, `2027-01-07` alone and `Jan 7 10:00:00`.
-- Stamped lines that an earlier version passed aren't examined again, so their values aren't in a key's history, and didn't change its current value.
+- Any other prefix counts as part of the key, as [the limits](#lines-that-can-hide-a-record) describe. That includes `1767780000`, `2027-01-07` alone and `Jan 7 10:00:00`.
 
-## Following a log across rotations
+## Limits
 
-`scan_rotated` takes the log's files, oldest first, and treats them as one log, so history and current values carry over. Either kind of scan resumes from the other's checkpoint. In the program above, change the scan:
+### Lines that can hide a record
 
-```stet
-  // Loading may be slow, so it comes first. A copy that's made once the files are open is missed.
-  from = load_checkpoint()
-  paths: List<Path> = ["settings.log.2", "settings.log.1", "settings.log"]
-  report = keywatch.scan_rotated(keywatch.open_rotated(paths, io.open), from, watched, is_expected)
-```
+- **CR alone ends no line.** A log with such line ends is one half-written record, and gives no finding.
+- **A torn record hides the next one, if that's joined straight to it.** `color=re` and then `tls=1.0` make `color=retls=1.0`, which is one record of `color`, and nothing is said about `tls`. So a writer has to end or take back a torn record before it goes on.
+- **A line with a zero byte** is unreadable, whatever else it has.
+- **A word before a watched key** makes the line unreadable, as in `1767780000 tls=1.0` or `export tls=1.0` where `tls` is watched. No rule can tell those from keys with spaces in them, so `max workers=3` is unreadable too where only `workers` is watched. Watch `max workers` as well, and it's a record of that key.
+- **Other text before a watched key can hide it,** since only the part of a key after its last space or tab is tried in that way. So `[10:00]tls=1.0` and `at=10:00 tls=1.0` give no finding, and nor does `export max workers=3` where only `max workers` is watched.
 
-- `open_rotated` opens the files that had those names at one moment, and skips the names that had none. If you open them one by one yourself, a rotation meanwhile can put them out of order.
-- Each finding is a `FileFinding`, which has the `finding` and the name of its `file` as you opened it. It's shown as `log.1 line 3: tls = "1.0" was rejected`. Lines are numbered from 1 in each file, and a checkpoint's offset and line count are those of its own file.
-- A file that's given twice, under any names, counts once, with its first position and name. An empty list fails with `NoFiles`.
-- A checkpoint that has passed no line starts at the oldest file. Any other resumes in the file that it stopped in, under any name, if that still *fits*, which means that it has the same last 4 KB before the offset. Failing that, as after a copy and truncate, it resumes in the only file that fits. The files before that place aren't examined.
-- If several fit, the scan fails with `PlaceAmbiguous`, which has their `names`. Leave out the wrong ones.
-- If none fits, it fails with `PlaceLost`. To go on, though records may have been missed, scan from `checkpoint.accept_gap()`. That has passed no line, keeps all the history, and knows no current value.
-- A file is left only once a newer one has a complete line. Any bytes after its last line feed are then reported once, as an unreadable line, and are never joined to the next file.
-- A batch counts findings across files. A failure in any file delivers nothing, and leaves your checkpoint as it was.
-- Between batches, call `files = keywatch.reopen_rotated(paths, io.open, files, report.checkpoint)`, as the demo does. It adds the files that a rotation has made since, and keeps the unfinished ones open, under their old names, even if they've left the list.
+### Limits on rotation
 
-Its limits:
+These can lose alerts without a word.
 
-- **Compressed files** aren't unpacked. One would be read as a log of unreadable lines, and its records missed. Keep a file uncompressed until a scan has left it.
-- **A file that's left out of the list** is missed without a word, unless the checkpoint stopped in it. List enough files to cover the longest time between scans. A copy that's made after you've opened the files is left out too, so open them again for each scan.
-- **A file that comes and goes unseen between two batches is missed,** without a word. That happens if the log is rotated so often during one wait that a new file has already left the list. The run finishes the files that it has open, and goes on to the newer ones.
-- **A log that's replaced by a longer copy of itself between two batches is examined twice,** which also gives false repeats. rsync replaces a file in that way, and the copy can't be told from a new file that starts with the same lines.
-- **A quiet log that's rotated while empty** loses its place once the file with its last line drops off the list, however often it's scanned, since the place only moves to a newer file that has a complete line. The scan then fails with `PlaceLost`. To avoid that, don't rotate an empty log, which is logrotate's `notifempty`. Or write a line to each new file, such as `rotated=2027-01-07T10:00:00Z` with a key that you don't watch.
+- **A file that's left out of the list is missed,** unless the checkpoint stopped in it. List enough files to cover the longest time between scans. A copy that's made after you've opened the files is left out too, so open them again for each scan.
+- **A file that comes and goes unseen between two batches is missed.** That happens if the log is rotated so often during one wait that a new file has already left the list. The run finishes the files that it has open, and goes on to the newer ones.
 - **Writes to a file that the scan has left** are never examined. So every writer has to finish with the old file before any of them completes a line in the new one.
-- **A wrong file that fits** is taken for the right one, such as a log that was emptied in place and has the same bytes again, or another with those bytes once the right one is gone. Records may then be missed or examined twice. A copy also passes for a file of its own until the log is emptied, so don't scan in the middle of a copy and truncate. If the original is removed or replaced instead, between two batches, both are examined.
+- **After a copy and truncate, a new log that starts with the lines that were passed hides the rest of the copy.** Say that a scan passes `tls=1.3`, and `tls=1.0` is written just before the log is copied and emptied. If the new log also starts with `tls=1.3`, the next scan resumes there, and never sees `tls=1.0`.
+- **Any other wrong file that fits** is taken for the right one too, such as a log that was emptied in place and has the same bytes again, or another with those bytes once the right one is gone. Records may then be missed or examined twice.
+- **Compressed files** aren't unpacked. One would be read as a log of unreadable lines, and its records missed. Keep a file uncompressed until a scan has left it.
+
+These make a scan fail.
+
+- **Two daily copies with the same lines fail each run** with `PlaceAmbiguous`, even with the demo's `--accept-gap`, until one is left out of the list. That happens if a log that's copied and truncated has just `tls=1.2` on two days running. To go on, run once with a list that has only the newer copy and the log, as `--rotated 1` does.
+- **A quiet log that's rotated while empty** loses its place once the file with its last line drops off the list, however often it's scanned, since the place only moves to a newer file that has a complete line. The scan then fails with `PlaceLost`. To avoid that, don't rotate an empty log, which is logrotate's `notifempty`. Or write a line to each new file, such as `rotated=2027-01-07T10:00:00Z` with a key that you don't watch.
 - **Files that keep moving** can't be put in order. `open_rotated` and `reopen_rotated` start again if a name changed hands while they opened the files, and fail with `FilesKeptMoving` after 100 tries. The demo then fails, with nothing printed or saved from those files, and its next run goes on from the last checkpoint.
+
+These repeat alerts.
+
+- **A log that's replaced by a longer copy of itself between two batches is examined twice,** which also gives false repeats. rsync replaces a file in that way, and the copy can't be told from a new file that starts with the same lines.
+- **A copy passes for a file of its own until the log is emptied,** so don't scan in the middle of a copy and truncate. If the original is removed or replaced instead, between two batches, both are examined.
 - **After a gap, files are examined again,** from the oldest that you give. Their rejections come again, and their values count as repeats. Leave out those that you know were finished.
 
-## The demo
+### Memory
 
-demo/main.stet is a whole program for a timer, with batches. It watches `tls`, `mode` and `workers`.
+- A checkpoint holds each distinct value of each watched key, so it grows with those, and so does the time to save it after each batch.
+- A line is held in memory whole, even if its key isn't watched, and so is a run of zero bytes.
 
-    $ stet build demo/main.stet -o tmp/demo
-    $ printf 'tls=1.3\ntls=1.0\ntls=1.' > tmp/log
-    $ tmp/demo tmp/log tmp/checkpoint
-    line 2: tls = "1.0" was rejected
-    $ printf '3\n' >> tmp/log
-    $ tmp/demo tmp/log tmp/checkpoint
-    line 3: tls = "1.3" was repeated
+### Changing the watchlist, and upgrading
 
-With `--rotated N`, it follows `LOG.N` down to `LOG.1`, and then `LOG`. It skips those that don't exist, and fails if none does when it starts. If the log is rotated between its batches, it finishes the files that it began with, and then the newer ones that have those names. With `--accept-gap` as well, a lost place makes it print `records may have been missed`, accept the gap and go on.
-
-    $ mv tmp/log tmp/log.1
-    $ printf 'tls=1.2\ntls=1.3\n' > tmp/log
-    $ tmp/demo tmp/log tmp/checkpoint --rotated 3
-    tmp/log line 2: tls = "1.3" was repeated
-
-It counts an alert as delivered once it's printed, so a pager that fails at the other end of a pipe loses it. Where that matters, call your pager before you save the checkpoint.
-
-It scanned 50 million records (1.4 GB, one in a hundred watched) in 1.5 s and 35 MB, and as many in four rotated files in about the same. With stamps (2.4 GB), they take about twice as long.
+- A key's current value isn't known once a scan has passed any line without watching the key, even a blank or unreadable one. Nor is it known in a checkpoint that an earlier version saved without current values. Until the key's next record, any value that it has held is then a repeat.
+- Stamped lines that an earlier version passed aren't examined again, so their values aren't in a key's history, and didn't change its current value.
+- A checkpoint that this version saves is refused by earlier versions, which don't know its `file` field.
 
 ## What's proved
 
+In short, the compiler has proved that if the files stay as they are during a scan, and it succeeds, it reports exactly the findings that are due, each once and in order, and doesn't stop inside a record. Across rotations, that's proved from the place on. What happens while a writer appends or rotates is only tested, and so is opening the files. The rest of this page gives the exact terms.
+
 The proofs are for a registry that answers from the data that it has, without reading a file or the clock. The compiler checks that a registry changes nothing, though it may print or log.
 
-The claims are on `scan` and `Watchlist.new`, and in records.stet, stamps.stet, rotation.stet, opening.stet, proved.stet and the demo. rules.stet and rotation_rules.stet have most of their terms.
+The claims are in proved.stet, and on the functions in keywatch.stet, records.stet, stamps.stet, rotation.stet, opening.stet and the demo. rules.stet, rotation_rules.stet and records.stet have most of their terms. To check them and run the tests, use `stet prove --thorough` and `stet test --thorough --scripts` in the package's folder.
 
 ### Lines, watchlists and checkpoints
 
@@ -183,7 +277,7 @@ Whatever the files do:
 - A batch has fewer than `batch_size` + 131,072 findings, plus one for each file from the place on.
 - Accepting a gap keeps all the history, and leaves no line passed and no current value known.
 
-When `reopen_rotated` joins the last batch's files with those that are listed now, no file comes twice, the last batch's keep their order, and none is left out unless it's before the place and no longer listed. That's proved of their identities. Where a new file goes, and opening the files, are only tested.
+When `reopen_rotated` joins the last batch's files with those that are listed now, no file comes twice, the last batch's keep their order, and none is left out unless it's before the place and no longer listed. That's proved of their identities. Where a new file goes, opening the files, and returning the right one for each identity are only tested.
 
 ### The demo
 
@@ -200,15 +294,19 @@ A scan across rotations does that in each file. It also notes up to 4 KB of the 
 
 ## What's only tested
 
-- Refusing a log that's cut or replaced during a scan, and the findings of a scan while a writer appends.
-- A registry that reads a file or waits.
-- Retrying after a failure.
-- That a scan stops at the first read that fills its batch.
-- Refusing a damaged checkpoint.
-- That a checkpoint from an earlier version loads, with no current value known.
-- That `open_rotated` gives the files in order, however they move while it opens them.
-- That a checkpoint remembers the right file, and that a file that's given twice counts once, in its first position.
-- That a run of resumed scans across rotations reports what one would, also while a writer appends or rotates. The proofs cover one such scan at a time, and not one that has two files of one name, as `reopen_rotated` can give.
-- In a scan across rotations, that it can't spin, how often the registry is asked, and forgetting the current values of keys that aren't watched.
-- That a log without stamps is scanned about as fast as before they were read, which was only timed by hand. Watching a key that starts with a stamp and a space slows a stamped log by 10 to 15%.
-- The wording of findings, that they're safe to print, and the rest of the demo.
+Tests cover these, but no proof does.
+
+- A log that's cut or replaced during a scan is refused, and a scan's findings are right while a writer appends.
+- A registry may read a file or wait.
+- A scan can be tried again after a failure.
+- A scan stops at the first read that fills its batch.
+- A damaged checkpoint is refused.
+- A checkpoint from an earlier version loads, with no current value known.
+- `open_rotated` gives the files in order, however they move while it opens them.
+- A checkpoint remembers the right file, and a file that's given twice counts once, in its first position.
+- A run of resumed scans across rotations reports what one would, also while a writer appends or rotates. The proofs cover one such scan at a time, and not one that has two files of one name, as `reopen_rotated` can give.
+- A scan across rotations doesn't spin, asks the registry once about each record, and forgets the current values of keys that aren't watched.
+- Findings are worded as shown here, and are safe to print.
+- The rest of the demo works as described, and this page's examples run as shown.
+
+Speed was only timed by hand. A log without stamps is scanned about as fast as it would be if stamps weren't read. Watching a key that starts with a stamp and a space slows a stamped log by 10 to 15%.
