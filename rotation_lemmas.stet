@@ -27,6 +27,7 @@ proof fn line_is_renumbered<E>(
   claim events.map(event => at_line(event, now.line_count + lines.size + 1))
     == due_for_line(now, lines, line, watched, accepts)
 
+  // A repeat depends on both the history and the current value, and `now` has each of them.
   lemmas.held_joins(from, now, earlier, lines, watched)
   lemmas.current_joins(from, now, earlier, lines, watched)
 }
@@ -79,7 +80,11 @@ pub proof fn scan_extends<E>(
 
   earlier = lines_before(parts, at, from)
   lines = complete_lines(parts[at].contents[before.offset..after.offset])
+
+  // The history carries over from the earlier files.
   lemmas.held_joins(from, before, earlier, lines, watched)
+
+  // So do the current values.
   lemmas.current_joins(from, before, earlier, lines, watched)
   due_carries_over(parts, at, from, before, lines, watched, accepts)
 }
